@@ -1,0 +1,94 @@
+// One key's count, and the amounts that open proposals hold against it.
+
+must only panic explicitly
+
+// Identifies a proposal in one bag. A proposal that arrived later has a larger number.
+pub data ProposalId { number: Int }
+
+// The least and the most that a count may be. Both are allowed.
+pub data Limits { min: Int = 0, max: Int = Int.max_value() }
+
+// What a proposal adds to one key, which is negative for a withdrawal. It's wider than a count,
+// since a proposal may list a key several times.
+pub type Amount = i128
+
+// Whether a change fits the limits after every outcome of the open proposals, some, or none.
+pub type Fit = certain | doubtful | hopeless
+
+pub type Outcome = confirmed | canceled
+
+pub type Tally {
+  pub readonly limits: Limits,
+  pub readonly count: Int,
+  pub readonly lowest: Int,
+  pub readonly highest: Int,
+  pub readonly holds: Map<ProposalId, Amount>,
+}
+  claim @limits.min <= @lowest <= @count <= @highest <= @limits.max
+  // The lowest count is reached by confirming just the withdrawals, and the highest by confirming
+  // just the additions.
+  claim @lowest == @count + @holds.entry_list().sum(hold => min(hold.value, 0))
+  claim @highest == @count + @holds.entry_list().sum(hold => max(hold.value, 0))
+
+// Returns none if the count is outside the limits.
+pub fn Tally.of(count: Int, limits: Limits) -> Tally? {
+  claim (result is not none) == (limits.min <= count <= limits.max)
+  claim if result is some(tally) {
+    tally.count == count and tally.limits == limits and tally.holds.is_empty()
+  }
+
+  if not limits.min <= count <= limits.max { return none }
+  Tally { limits, count, lowest: count, highest: count, holds: Map() }
+}
+
+pub fn Tally.fit(self, amount: Amount) -> Fit {
+  claim (result == :certain)
+    == (@limits.min <= @lowest + amount and @highest + amount <= @limits.max)
+  claim (result == :hopeless) == (@highest + amount < @limits.min or @limits.max < @lowest + amount)
+
+  floor = i128(@limits.min)
+  ceiling = i128(@limits.max)
+  if floor - @lowest <= amount <= ceiling - @highest { return :certain }
+  if floor - @highest <= amount <= ceiling - @lowest { :doubtful } else { :hopeless }
+}
+
+// Sets an amount aside until its proposal is settled.
+pub fn Tally.hold(edit self, id: ProposalId, amount: Amount) {
+  proved require @fit(amount) == :certain and not @holds.has(id)
+  claim @count == old @count and @limits == old @limits
+  claim @lowest == old @lowest + min(amount, 0) and @highest == old @highest + max(amount, 0)
+  claim @holds.get(id) == amount
+  claim every other: ProposalId { other == id or @holds.get(other) == (old @holds).get(other) }
+
+  @holds[id] = amount
+  if amount < 0 { @lowest = Int(amount + @lowest) } else { @highest = Int(amount + @highest) }
+}
+
+pub fn Tally.settle(edit self, id: ProposalId, outcome: Outcome) {
+  proved require @holds.has(id)
+  claim @count == old @count + if outcome == :confirmed { (old @holds)[id] } else { 0 }
+  claim @limits == old @limits and old @lowest <= @lowest and @highest <= old @highest
+  claim not @holds.has(id)
+  claim every other: ProposalId { other == id or @holds.get(other) == (old @holds).get(other) }
+
+  amount = @holds.swap_remove(id) else panic("only a proposal that holds an amount is settled")
+  prove @lowest - min(amount, 0) <= @count <= @highest - max(amount, 0)
+  match outcome {
+    :confirmed => {
+      @count = Int(amount + @count)
+      if amount < 0 { @highest = Int(amount + @highest) } else { @lowest = Int(amount + @lowest) }
+    }
+    :canceled => {
+      if amount < 0 { @lowest = Int(@lowest - amount) } else { @highest = Int(@highest - amount) }
+    }
+  }
+}
+
+// The count that results if the chosen holds are confirmed, and the others are canceled.
+pub spec fn Tally.count_after(self, chosen: Set<ProposalId>) -> Int {
+  @count + @holds.entry_list().sum(hold => if chosen.has(hold.key) { hold.value } else { 0 })
+}
+
+pub proof fn every_outcome_is_in_range(tally: Tally, chosen: Set<ProposalId>) {
+  claim tally.lowest <= tally.count_after(chosen) <= tally.highest
+}
