@@ -55,10 +55,7 @@ pub fn Tally.fit(self, amount: Amount) -> Fit {
 // Sets an amount aside until its proposal is settled.
 pub fn Tally.hold(edit self, id: ProposalId, amount: Amount) {
   proved require @fit(amount) == :certain and not @holds.has(id)
-  claim @count == old @count and @limits == old @limits
-  claim @lowest == old @lowest + min(amount, 0) and @highest == old @highest + max(amount, 0)
-  claim @holds.get(id) == amount
-  claim every other: ProposalId { other == id or @holds.get(other) == (old @holds).get(other) }
+  claim @is_after_hold(old self, id, amount)
 
   @holds[id] = amount
   if amount < 0 { @lowest = Int(amount + @lowest) } else { @highest = Int(amount + @highest) }
@@ -66,10 +63,7 @@ pub fn Tally.hold(edit self, id: ProposalId, amount: Amount) {
 
 pub fn Tally.settle(edit self, id: ProposalId, outcome: Outcome) {
   proved require @holds.has(id)
-  claim @count == old @count + if outcome == :confirmed { (old @holds)[id] } else { 0 }
-  claim @limits == old @limits and old @lowest <= @lowest and @highest <= old @highest
-  claim not @holds.has(id)
-  claim every other: ProposalId { other == id or @holds.get(other) == (old @holds).get(other) }
+  claim @is_after_settling(old self, id, outcome)
 
   amount = @holds.swap_remove(id) else panic("only a proposal that holds an amount is settled")
   prove @lowest - min(amount, 0) <= @count <= @highest - max(amount, 0)
@@ -82,6 +76,29 @@ pub fn Tally.settle(edit self, id: ProposalId, outcome: Outcome) {
       if amount < 0 { @lowest = Int(@lowest - amount) } else { @highest = Int(@highest - amount) }
     }
   }
+}
+
+pub spec fn Tally.is_after_hold(self, before: Tally, id: ProposalId, amount: Amount) -> Bool {
+  @count == before.count
+    and @limits == before.limits
+    and @lowest == before.lowest + min(amount, 0)
+    and @highest == before.highest + max(amount, 0)
+    and @holds.get(id) == amount
+    and @has_other_holds_of(before, id)
+}
+
+pub spec fn Tally.is_after_settling(self, before: Tally, id: ProposalId, outcome: Outcome) -> Bool {
+  amount = before.holds.get(id) else return false
+  @count == before.count + (if outcome == :confirmed { amount } else { 0 })
+    and @limits == before.limits
+    and before.lowest <= @lowest
+    and @highest <= before.highest
+    and not @holds.has(id)
+    and @has_other_holds_of(before, id)
+}
+
+spec fn Tally.has_other_holds_of(self, before: Tally, id: ProposalId) -> Bool {
+  every other: ProposalId { other == id or @holds.get(other) == before.holds.get(other) }
 }
 
 // The count that results if the chosen holds are confirmed, and the others are canceled.

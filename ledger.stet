@@ -1,0 +1,137 @@
+// The tallies of all the keys, and the open proposals that hold amounts in them.
+
+import ./tally { Amount, Fit, Outcome, ProposalId, Tally }
+
+must only panic explicitly
+
+// What a proposal adds to each key that it names.
+pub type Changes<K: Key + Copy + Owned> = Map<K, Amount>
+
+pub type Ledger<K: Key + Copy + Owned> {
+  pub readonly tallies: Map<K, Tally>,
+  pub readonly open: Map<ProposalId, Changes<K>>,
+}
+  // An open proposal holds its amount in every one of its keys, and nothing else is held.
+  claim every id, changes in @open {
+    every key, amount in changes { @tallies.has(key) and @tallies[key].holds.get(id) == amount }
+  }
+  claim every key, tally in @tallies {
+    every id, _ in tally.holds { @open.has(id) and @open[id].has(key) }
+  }
+
+pub fn Ledger.new() -> Ledger<K> {
+  claim result.tallies.is_empty() and result.open.is_empty()
+
+  Ledger { tallies: Map(), open: Map() }
+}
+
+pub fn Ledger.add_key(edit self, key: K, take tally: Tally) {
+  proved require not @tallies.has(key) and tally.holds.is_empty()
+  claim identical(@tallies.get(key), some(old tally)) and identical(@open, old @open)
+  claim every other: K {
+    other == key or identical(@tallies.get(other), (old @tallies).get(other))
+  }
+
+  @tallies[key] = tally
+}
+
+pub spec fn Ledger.has_keys_of(self, changes: Changes<K>) -> Bool {
+  every key, _ in changes { @tallies.has(key) }
+}
+
+// Whether there's a key that these changes fit in this way.
+pub spec fn Ledger.has_fit(self, changes: Changes<K>, fit: Fit) -> Bool {
+  any key, amount in changes { @tallies.has(key) and @tallies[key].fit(amount) == fit }
+}
+
+// A proposal fits as badly as its worst key does.
+pub fn Ledger.fit(self, changes: Changes<K>) -> Fit {
+  proved require @has_keys_of(changes)
+  claim (result == :hopeless) == @has_fit(changes, :hopeless)
+  claim (result == :certain)
+    == every key, amount in changes { @tallies[key].fit(amount) == :certain }
+
+  var worst = Fit.certain
+  for key, amount in changes {
+    match @tallies[key].fit(amount) {
+      :certain => {}
+      :doubtful => worst = :doubtful
+      :hopeless => return :hopeless
+    }
+  }
+
+  worst
+}
+
+pub fn Ledger.accept(edit self, id: ProposalId, take changes: Changes<K>) {
+  proved require not @open.has(id)
+  proved require every key, amount in changes {
+    @tallies.has(key) and @tallies[key].fit(amount) == :certain
+  }
+
+  claim identical(@open.get(id), some(old changes)) and @has_other_proposals_of(old self, id)
+  claim @has_same_keys(old self)
+  claim every key, before in old @tallies {
+    if (old changes).get(key) is some(amount) {
+      @tallies[key].is_after_hold(before, id, amount)
+    } else {
+      identical(@tallies[key], before)
+    }
+  }
+
+  for key, amount in changes {
+    invariant every each: K { @tallies.has(each) == (old @tallies).has(each) }
+    invariant every each, before in old @tallies {
+      if changes.has(each) and not _rest.has(each) {
+        @tallies[each].is_after_hold(before, id, changes[each])
+      } else {
+        identical(@tallies[each], before)
+      }
+    }
+
+    @tallies[key].hold(id, amount)
+  }
+
+  @open[id] = changes
+}
+
+// Closes an open proposal, and returns its changes.
+pub fn Ledger.settle(edit self, id: ProposalId, outcome: Outcome) -> Changes<K> {
+  proved require @open.has(id)
+  claim identical(result, (old @open)[id])
+  claim not @open.has(id) and @has_other_proposals_of(old self, id)
+  claim @has_same_keys(old self)
+  claim every key, before in old @tallies {
+    if result.has(key) {
+      @tallies[key].is_after_settling(before, id, outcome)
+    } else {
+      identical(@tallies[key], before)
+    }
+  }
+
+  changes = @open.swap_remove(id) else panic("only an open proposal is settled")
+  for key, _ in changes {
+    invariant every each: K { @tallies.has(each) == (old @tallies).has(each) }
+    invariant every each, before in old @tallies {
+      if changes.has(each) and not _rest.has(each) {
+        @tallies[each].is_after_settling(before, id, outcome)
+      } else {
+        identical(@tallies[each], before)
+      }
+    }
+
+    @tallies[key].settle(id, outcome)
+  }
+
+  changes
+}
+
+pub spec fn Ledger.has_same_keys(self, before: Ledger<K>) -> Bool {
+  every key: K { @tallies.has(key) == before.tallies.has(key) }
+}
+
+pub spec fn Ledger.has_other_proposals_of(self, before: Ledger<K>, id: ProposalId) -> Bool {
+  every other: ProposalId {
+    other == id or identical(@open.get(other), before.open.get(other))
+  }
+}

@@ -1,0 +1,45 @@
+import ./tally { Limits }
+
+const order = ProposalId { number: 1 }
+
+// There are 5 nuts and 5 bolts, with room for 10 of each. An open order swaps 3 nuts for 2 bolts.
+fn busy_ledger() -> Ledger<Text> {
+  var ledger = Ledger<Text>.new()
+  for key in ["nuts", "bolts"] {
+    ledger.add_key(key, Tally.of(5, Limits { max: 10 }) else panic("5 is within the limits"))
+  }
+
+  ledger.accept(order, changes(-3, 2))
+  ledger
+}
+
+fn changes(nuts: Amount, bolts: Amount) -> Changes<Text> {
+  Map.of_pairs([("nuts", nuts), ("bolts", bolts)])
+}
+
+fn ranges(ledger: Ledger<Text>) -> List<(Int, Int, Int)> {
+  ledger.tallies.map((_, tally) => (tally.lowest, tally.count, tally.highest))
+}
+
+test "an accepted proposal holds an amount in each of its keys" {
+  expect ranges(busy_ledger()) == [(2, 5, 5), (5, 5, 7)]
+}
+
+test "a proposal fits as badly as its worst key" {
+  ledger = busy_ledger()
+  expect ledger.fit(changes(-2, 3)) == :certain
+  expect ledger.fit(changes(-3, 3)) == :doubtful and ledger.fit(changes(-2, 4)) == :doubtful
+  expect ledger.fit(changes(-6, 4)) == :hopeless and ledger.fit(changes(-3, 6)) == :hopeless
+}
+
+test "confirming changes every key" {
+  var ledger = busy_ledger()
+  expect ledger.settle(order, :confirmed) == changes(-3, 2)
+  expect ranges(ledger) == [(2, 2, 2), (7, 7, 7)] and ledger.open.is_empty()
+}
+
+test "canceling releases every key" {
+  var ledger = busy_ledger()
+  expect ledger.settle(order, :canceled) == changes(-3, 2)
+  expect ranges(ledger) == [(5, 5, 5), (5, 5, 5)] and ledger.open.is_empty()
+}
