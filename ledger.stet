@@ -7,6 +7,33 @@ must only panic explicitly
 // What a proposal adds to each key that it names.
 pub type Changes<K: Key + Copy + Owned> = Map<K, Amount>
 
+// Adds up the amounts that are listed for each key. The keys keep the order of their first mention.
+pub fn totals<K: Key + Copy + Owned>(amounts: [(K, Int)]) -> Changes<K> {
+  claim every key: K {
+    result.has(key) == any pair in amounts { pair.0 == key }
+  }
+
+  claim every key: K { (result.get(key) else 0) == total_for(key, amounts) }
+
+  var changes = Changes<K>()
+  for at, (key, amount) in amounts {
+    invariant every each: K {
+      changes.has(each) == any pair in amounts[..at] { pair.0 == each }
+    }
+
+    invariant every each: K { (changes.get(each) else 0) == total_for(each, amounts[..at]) }
+    invariant every _, total in changes { -at * (1 << 63) <= total <= at * (1 << 63) }
+
+    changes.get_or_insert(key, 0) += amount
+  }
+
+  changes
+}
+
+pub spec fn total_for<K: Key + Copy + Owned>(key: K, amounts: [(K, Int)]) -> Int {
+  amounts.sum(pair => if pair.0 == key { pair.1 } else { 0 })
+}
+
 pub type Ledger<K: Key + Copy + Owned> {
   pub readonly tallies: Map<K, Tally>,
   pub readonly open: Map<ProposalId, Changes<K>>,
@@ -61,6 +88,19 @@ pub fn Ledger.fit(self, changes: Changes<K>) -> Fit {
   }
 
   worst
+}
+
+pub fn Ledger.hopeless_keys(self, changes: Changes<K>) -> List<K> {
+  proved require @has_keys_of(changes)
+  claim every key: K {
+    result.has(key) == (changes.has(key) and @tallies[key].fit(changes[key]) == :hopeless)
+  }
+
+  changes.filter_map((key, amount) => if @tallies[key].fit(amount) == :hopeless {
+    key
+  } else {
+    none
+  })
 }
 
 pub fn Ledger.accept(edit self, id: ProposalId, take changes: Changes<K>) {
