@@ -3,6 +3,7 @@
 
 pub module
 
+import ./ids
 import ./ledger { Changes, Ledger }
 import ./tally { Outcome, Tally }
 
@@ -10,7 +11,7 @@ must only panic explicitly
 
 // Identifies a proposal. A bag never uses one twice, and gives later proposals larger numbers.
 // Nothing ties it to one bag, so use it only with the bag that it came from.
-pub type ProposalId = tally.ProposalId
+pub type ProposalId = ids.ProposalId
 
 // The least and the most that a count may be. By default it just can't be negative.
 pub type Limits = tally.Limits
@@ -21,8 +22,8 @@ pub data Counts { lowest: Int, count: Int, highest: Int }
 pub type Answer<K: Key + Copy + Owned> =
   // The proposal is open, and can be confirmed at any time.
   | accepted(ProposalId)
-  // Whether it fits depends on how the open proposals are settled.
-  | undecided
+  // Whether it fits depends on how these open proposals are settled. The oldest is first.
+  | undecided(List<ProposalId>)
   // These keys would leave their limits however the open proposals were settled.
   | impossible(List<K>)
 
@@ -87,7 +88,7 @@ pub fn Bag.propose(edit self, amounts: [(K, Int)]) -> Answer<K> fails UnknownKey
       @ledger.accept(id, changes)
       :accepted(id)
     }
-    :doubtful => :undecided
+    :doubtful => :undecided(@ledger.deciders(changes))
     :hopeless => :impossible(@ledger.hopeless_keys(changes))
   }
 }

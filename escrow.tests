@@ -37,8 +37,27 @@ test "counts only change when a proposal is confirmed" {
 test "an addition can't be spent, nor a withdrawal's room filled, until it's confirmed" {
   var bag = hardware()
   _ = bag.accepted([("nuts", 5), ("bolts", -5)])
-  expect bag.propose([("nuts", -6)]) is :undecided
-  expect bag.propose([("bolts", 6)]) is :undecided
+  expect bag.propose([("nuts", -6)]) is :undecided(_)
+  expect bag.propose([("bolts", 6)]) is :undecided(_)
+}
+
+test "an undecided answer names only the proposals that change a key that's in doubt" {
+  var bag = hardware()
+  sale = bag.accepted([("nuts", -3)])
+  delivery = bag.accepted([("bolts", 2)])
+  _ = bag.accepted([("nuts", 0), ("bolts", 1), ("bolts", -1)])
+  expect bag.propose([("nuts", -3), ("bolts", -1)]) == :undecided([sale])
+  expect bag.propose([("nuts", -1), ("bolts", -6)]) == :undecided([delivery])
+}
+
+test "an undecided answer names each proposal once, oldest first" {
+  var bag = hardware()
+  gone = bag.accepted([("nuts", -1)])
+  both = bag.accepted([("nuts", -1), ("bolts", -1)])
+  nuts = bag.accepted([("nuts", 1)])
+  bolts = bag.accepted([("bolts", -1)])
+  bag.cancel(gone)
+  expect bag.propose([("bolts", -5), ("nuts", -5)]) == :undecided([both, nuts, bolts])
 }
 
 test "a proposal that fails on one key holds nothing in the others" {

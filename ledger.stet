@@ -1,6 +1,7 @@
 // The tallies of all the keys, and the open proposals that hold amounts in them.
 
-import ./tally { Amount, Fit, Outcome, ProposalId, Tally }
+import ./ids { ProposalId }
+import ./tally { Amount, Fit, Outcome, Tally }
 
 must only panic explicitly
 
@@ -101,6 +102,40 @@ pub fn Ledger.hopeless_keys(self, changes: Changes<K>) -> List<K> {
   } else {
     none
   })
+}
+
+// Returns the open proposals that change a key on which these changes are in doubt, oldest first.
+pub fn Ledger.deciders(self, changes: Changes<K>) -> List<ProposalId> {
+  proved require @has_keys_of(changes)
+  claim every id: ProposalId { result.has(id) == @is_decider(id, changes) }
+  claim ids.is_oldest_first(result)
+
+  var deciders = List<ProposalId>()
+  for key, amount in changes {
+    invariant every id: ProposalId {
+      deciders.has(id) == any each, change in changes {
+        not _rest.has(each) and @tallies[each].fit(change) == :doubtful and @amount(id, each) != 0
+      }
+    }
+
+    found = @tallies[key]
+    prove every id: ProposalId { (found.holds.get(id) else 0) == @amount(id, key) }
+    if found.fit(amount) == :doubtful { deciders.append(found.holders()) }
+  }
+
+  ids.oldest_first(deciders)
+}
+
+pub spec fn Ledger.is_decider(self, id: ProposalId, changes: Changes<K>) -> Bool {
+  any key, amount in changes {
+    @tallies.has(key) and @tallies[key].fit(amount) == :doubtful and @amount(id, key) != 0
+  }
+}
+
+// What an open proposal would add to a key.
+pub spec fn Ledger.amount(self, id: ProposalId, key: K) -> Amount {
+  changes = @open.get(id) else return 0
+  changes.get(key) else 0
 }
 
 pub fn Ledger.accept(edit self, id: ProposalId, take changes: Changes<K>) {

@@ -1,9 +1,8 @@
 // One key's count, and the amounts that open proposals hold against it.
 
-must only panic explicitly
+import ./ids { ProposalId }
 
-// Identifies a proposal in one bag. A proposal that arrived later has a larger number.
-pub data ProposalId { number: Int }
+must only panic explicitly
 
 // The least and the most that a count may be. Both are allowed.
 pub data Limits { min: Int = 0, max: Int = Int.max_value() }
@@ -50,6 +49,13 @@ pub fn Tally.fit(self, amount: Amount) -> Fit {
   ceiling = i128(@limits.max)
   if floor - @lowest <= amount <= ceiling - @highest { return :certain }
   if floor - @highest <= amount <= ceiling - @lowest { :doubtful } else { :hopeless }
+}
+
+// Returns the open proposals that would change this count.
+pub fn Tally.holders(self) -> List<ProposalId> {
+  claim every id: ProposalId { result.has(id) == ((@holds.get(id) else 0) != 0) }
+
+  @holds.filter_map((id, amount) => if amount != 0 { id } else { none })
 }
 
 // Sets an amount aside until its proposal is settled.
