@@ -15,6 +15,16 @@ fn Bag.accepted(edit self, amounts: [(K, Int)]) -> ProposalId {
   id
 }
 
+fn Bag.waiting(edit self, amounts: [(K, Int)]) -> ProposalId {
+  :undecided(id, _) = @propose(amounts) else panic("the proposal should have been undecided")
+  id
+}
+
+fn Bag.deciders(edit self, amounts: [(K, Int)]) -> List<ProposalId> {
+  :undecided(_, ids) = @propose(amounts) else panic("the proposal should have been undecided")
+  ids
+}
+
 test "a key is added once, with a count that's within its limits" {
   var bag = hardware()
   expect bag.add_key("nuts", 1) fails :already_added
@@ -29,16 +39,16 @@ test "counts only change when a proposal is confirmed" {
   trade = bag.accepted([("nuts", -3), ("bolts", 2)])
   sale = bag.accepted([("nuts", -2)])
   expect bag.range("nuts") == (0, 5, 5) and bag.range("bolts") == (5, 5, 7)
-  bag.confirm(trade)
-  bag.cancel(sale)
+  _ = bag.confirm(trade)
+  _ = bag.cancel(sale)
   expect bag.range("nuts") == (2, 2, 2) and bag.range("bolts") == (7, 7, 7)
 }
 
 test "an addition can't be spent, nor a withdrawal's room filled, until it's confirmed" {
   var bag = hardware()
   _ = bag.accepted([("nuts", 5), ("bolts", -5)])
-  expect bag.propose([("nuts", -6)]) is :undecided(_)
-  expect bag.propose([("bolts", 6)]) is :undecided(_)
+  expect bag.propose([("nuts", -6)]) is :undecided(_, _)
+  expect bag.propose([("bolts", 6)]) is :undecided(_, _)
 }
 
 test "an undecided answer names only the proposals that change a key that's in doubt" {
@@ -46,8 +56,8 @@ test "an undecided answer names only the proposals that change a key that's in d
   sale = bag.accepted([("nuts", -3)])
   delivery = bag.accepted([("bolts", 2)])
   _ = bag.accepted([("nuts", 0), ("bolts", 1), ("bolts", -1)])
-  expect bag.propose([("nuts", -3), ("bolts", -1)]) == :undecided([sale])
-  expect bag.propose([("nuts", -1), ("bolts", -6)]) == :undecided([delivery])
+  expect bag.deciders([("nuts", -3), ("bolts", -1)]) == [sale]
+  expect bag.deciders([("nuts", -1), ("bolts", -6)]) == [delivery]
 }
 
 test "an undecided answer names each proposal once, oldest first" {
@@ -56,8 +66,8 @@ test "an undecided answer names each proposal once, oldest first" {
   both = bag.accepted([("nuts", -1), ("bolts", -1)])
   nuts = bag.accepted([("nuts", 1)])
   bolts = bag.accepted([("bolts", -1)])
-  bag.cancel(gone)
-  expect bag.propose([("bolts", -5), ("nuts", -5)]) == :undecided([both, nuts, bolts])
+  _ = bag.cancel(gone)
+  expect bag.deciders([("bolts", -5), ("nuts", -5)]) == [both, nuts, bolts]
 }
 
 test "a proposal that fails on one key holds nothing in the others" {
@@ -77,13 +87,13 @@ test "a key that's listed twice is judged by its total" {
 
 test "an empty proposal is accepted" {
   var bag = hardware()
-  bag.confirm(bag.accepted([]))
+  _ = bag.confirm(bag.accepted([]))
 }
 
 test "a proposal is only settled once" {
   var bag = hardware()
   sale = bag.accepted([("nuts", -2)])
-  if each(true, false) { bag.confirm(sale) } else { bag.cancel(sale) }
+  _ = if each(true, false) { bag.confirm(sale) } else { bag.cancel(sale) }
   expect bag.accepted([("nuts", -2)]) != sale
   expect bag.confirm(sale) fails :unknown_proposal
   expect bag.cancel(sale) fails :unknown_proposal
@@ -97,6 +107,83 @@ test "a count can cross the whole range of an Int, and no further" {
   expect bag.propose([("debt", most), ("debt", most), ("debt", 2)]) == :impossible(["debt"])
   rise = bag.accepted([("debt", most), ("debt", most), ("debt", 1)])
   expect bag.range("debt") == (least, least, most)
-  bag.confirm(rise)
+  _ = bag.confirm(rise)
   expect bag.range("debt") == (most, most, most)
+}
+
+test "a waiting proposal holds nothing, and can't be confirmed" {
+  var bag = hardware()
+  _ = bag.accepted([("nuts", -3)])
+  late = bag.waiting([("nuts", -3), ("bolts", -5)])
+  expect bag.is_waiting(late) and not bag.is_open(late)
+  expect bag.confirm(late) fails :still_waiting
+  expect bag.range("nuts") == (2, 5, 5) and bag.range("bolts") == (5, 5, 5)
+}
+
+test "the first to wait is the first to be admitted, and the next then waits on it" {
+  var bag = hardware()
+  ann = bag.accepted([("nuts", -5)])
+  bob = bag.waiting([("nuts", -4)])
+  cyd = bag.waiting([("nuts", -4)])
+  expect bag.waiting_on(cyd) == [ann]
+  expect bag.cancel(ann) == [:admitted(bob)]
+  expect bag.waiting_on(cyd) == [bob] and bag.waiting_on(bob) is none
+  expect bag.confirm(bob) == [:refused(cyd, ["nuts"])]
+  expect bag.cancel(cyd) fails :unknown_proposal
+}
+
+test "arrival order holds across keys" {
+  var bag = hardware()
+  both = bag.accepted([("nuts", -5), ("bolts", -5)])
+  first = bag.waiting([("bolts", -1)])
+  second = bag.waiting([("nuts", -1)])
+  third = bag.waiting([("bolts", -1), ("nuts", -1)])
+  expect bag.cancel(both) == [:admitted(first), :admitted(second), :admitted(third)]
+}
+
+test "a proposal that's still undecided doesn't hold up later ones" {
+  var bag = hardware()
+  _ = bag.accepted([("nuts", -2)])
+  sale = bag.accepted([("nuts", -2)])
+  large = bag.waiting([("nuts", -5)])
+  small = bag.waiting([("nuts", -2)])
+  expect bag.cancel(sale) == [:admitted(small)]
+  _ = bag.accepted([("nuts", -1)])
+  expect bag.is_waiting(large)
+}
+
+test "confirming a delivery admits what was waiting for it" {
+  var bag = hardware()
+  delivery = bag.accepted([("nuts", 5)])
+  sale = bag.waiting([("nuts", -10)])
+  expect bag.confirm(delivery) == [:admitted(sale)]
+  expect bag.confirm(sale).is_empty() and bag.range("nuts") == (0, 0, 0)
+}
+
+test "a proposal that's canceled as it waits is never admitted" {
+  var bag = hardware()
+  sale = bag.accepted([("nuts", -5)])
+  late = bag.waiting([("nuts", -5)])
+  expect bag.cancel(late).is_empty() and not bag.is_waiting(late)
+  expect bag.cancel(sale).is_empty()
+}
+
+test "a proposal that needs another both confirmed and canceled is refused when that's settled" {
+  var bag = hardware()
+  trade = bag.accepted([("nuts", -5), ("bolts", 5)])
+  greedy = bag.waiting([("nuts", -5), ("bolts", -10)])
+  if each(true, false) {
+    expect bag.confirm(trade) == [:refused(greedy, ["nuts"])]
+  } else {
+    expect bag.cancel(trade) == [:refused(greedy, ["bolts"])]
+  }
+}
+
+test "an addition that's only waiting doesn't make a withdrawal possible" {
+  var bag = hardware()
+  sale = bag.accepted([("nuts", -5), ("bolts", 5)])
+  withdrawal = bag.waiting([("bolts", -6)])
+  addition = bag.waiting([("bolts", 5)])
+  expect bag.propose([("bolts", -11)]) == :impossible(["bolts"])
+  expect bag.cancel(sale) == [:refused(withdrawal, ["bolts"]), :admitted(addition)]
 }
