@@ -38,7 +38,9 @@ pub type SettleError = unknown_proposal | still_waiting
 
 pub type Bag<K: Key + Copy + Owned> { ledger: Ledger<K>, waitlist: Waitlist<K>, next_number: Int }
   claim every id, _ in @ledger.open { id.number < @next_number }
-  claim every id, _ in @waitlist.proposals { id.number < @next_number }
+  claim every id, _ in @waitlist.proposals { id.number < @next_number and not @ledger.open.has(id) }
+  // No proposal is left waiting once it could be accepted or refused.
+  claim every _, changes in @waitlist.proposals { @ledger.is_in_doubt(changes) }
 
 pub fn Bag.new() -> Bag<K> {
   claim every key: K { result.counts(key) is none }

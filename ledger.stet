@@ -72,10 +72,17 @@ pub spec fn Ledger.has_fit(self, changes: Changes<K>, fit: Fit) -> Bool {
   any key, amount in changes { @tallies.has(key) and @tallies[key].fit(amount) == fit }
 }
 
+// Whether these changes can neither be accepted nor ruled out yet.
+pub spec fn Ledger.is_in_doubt(self, changes: Changes<K>) -> Bool {
+  (every key, amount in changes { @tallies.has(key) and @tallies[key].fit(amount) != :hopeless })
+    and @has_fit(changes, :doubtful)
+}
+
 // A proposal fits as badly as its worst key does.
 pub fn Ledger.fit(self, changes: Changes<K>) -> Fit {
   proved require @has_keys_of(changes)
   claim (result == :hopeless) == @has_fit(changes, :hopeless)
+  claim (result == :doubtful) == @is_in_doubt(changes)
   claim (result == :certain)
     == every key, amount in changes { @tallies[key].fit(amount) == :certain }
 
@@ -145,7 +152,7 @@ pub fn Ledger.accept(edit self, id: ProposalId, take changes: Changes<K>) {
   }
 
   claim identical(@open.get(id), some(old changes)) and @has_other_proposals_of(old self, id)
-  claim @has_same_keys(old self)
+  claim @has_only_accepted_since(old self)
   claim every key, before in old @tallies {
     if (old changes).get(key) is some(amount) {
       @tallies[key].is_after_hold(before, id, amount)
@@ -209,4 +216,20 @@ pub spec fn Ledger.has_other_proposals_of(self, before: Ledger<K>, id: ProposalI
   every other: ProposalId {
     other == id or identical(@open.get(other), before.open.get(other))
   }
+}
+
+// Whether every key has kept its count and its limits, and every open proposal is still open.
+pub spec fn Ledger.has_only_accepted_since(self, before: Ledger<K>) -> Bool {
+  @has_same_keys(before)
+    and (every key, earlier in before.tallies { @tallies[key].is_widening_of(earlier) })
+    and every id, changes in before.open { identical(@open.get(id), some(changes)) }
+}
+
+pub proof fn doubt_survives_accepting<K: Key + Copy + Owned>(
+  before: Ledger<K>,
+  after: Ledger<K>,
+  changes: Changes<K>,
+) {
+  require after.has_only_accepted_since(before)
+  claim if before.is_in_doubt(changes) { after.is_in_doubt(changes) }
 }

@@ -84,6 +84,13 @@ pub fn Tally.settle(edit self, id: ProposalId, outcome: Outcome) {
   }
 }
 
+pub spec fn Tally.is_widening_of(self, before: Tally) -> Bool {
+  @count == before.count
+    and @limits == before.limits
+    and @lowest <= before.lowest
+    and before.highest <= @highest
+}
+
 pub spec fn Tally.is_after_hold(self, before: Tally, id: ProposalId, amount: Amount) -> Bool {
   @count == before.count
     and @limits == before.limits
