@@ -1,0 +1,201 @@
+// Compares the bag with a model that lists every outcome of the open proposals, and that looks at
+// every waiting proposal after each settlement.
+import escrow { Answer, Bag, Counts, Decision, Limits, ProposalId }
+import random
+
+// With few keys and narrow limits, proposals often compete.
+type Part = nuts | bolts | pins
+
+table limits_of(part: Part) -> Limits {
+  :nuts  => Limits { min: 0, max: 6 }
+  :bolts => Limits { min: 1, max: 4 }
+  :pins  => Limits { min: -2, max: 5 }
+}
+
+const first_count = 3
+
+// A count for each part, in the order of Part.all.
+type State = List<Int>
+
+data Proposal { id: ProposalId, amounts: List<(Part, Int)> }
+
+type Model {
+  state: State = [first_count, first_count, first_count],
+  open: List<Proposal> = [],
+  waiting: List<Proposal> = [],
+  issued: Int = 0,
+}
+
+fn applied(state: State, amounts: [(Part, Int)]) -> State {
+  var next = copy state
+  for (part, amount) in amounts { next[Int(part)] += amount }
+  next
+}
+
+fn is_within_limits(state: State, part: Part) -> Bool {
+  limits_of(part).min <= state[Int(part)] <= limits_of(part).max
+}
+
+fn Model.outcomes(self) -> List<State> {
+  var states = Set.of([@state])
+  for proposal in @open {
+    states.extend(states.map(state => applied(state, proposal.amounts)))
+  }
+
+  states.into_list()
+}
+
+// Returns the parts that these amounts take out of limits after some outcome, and after every one.
+fn Model.overruns(self, amounts: [(Part, Int)]) -> (List<Part>, List<Part>) {
+  ends = @outcomes().map(state => applied(state, amounts))
+  var parts = List<Part>()
+  for (part, _) in amounts { parts.push_unique(part) }
+  sometimes = parts.filter(part => ends.any(end => not is_within_limits(end, part)))
+  always = parts.filter(part => ends.all(end => not is_within_limits(end, part)))
+  (sometimes, always)
+}
+
+fn Model.deciders(self, amounts: [(Part, Int)]) -> List<ProposalId> {
+  (parts, _) = @overruns(amounts)
+  changing = @open.filter(proposal => {
+    parts.any(part => applied(@state, proposal.amounts)[Int(part)] != @state[Int(part)])
+  })
+
+  changing.map(proposal => proposal.id).sorted_by(id => id.number)
+}
+
+fn Model.propose(edit self, amounts: [(Part, Int)]) -> Answer<Part> {
+  (sometimes, always) = @overruns(amounts)
+  if not always.is_empty() { return :impossible(always) }
+
+  @issued += 1
+  id = ProposalId { number: @issued }
+  if sometimes.is_empty() {
+    @open.push(Proposal { id, amounts })
+    return :accepted(id)
+  }
+
+  @waiting.push(Proposal { id, amounts })
+  :undecided(id, @deciders(amounts))
+}
+
+fn Model.settle(edit self, proposal: Proposal, is_confirmed: Bool) -> List<Decision<Part>> {
+  if is_confirmed { @state = applied(@state, proposal.amounts) }
+  @open.retain(other => other.id != proposal.id)
+  @waiting.retain(other => other.id != proposal.id)
+
+  var decisions = List<Decision<Part>>()
+  while @decide_oldest() is some(decision) { decisions.push(decision) }
+  decisions
+}
+
+// Decides the oldest waiting proposal that can be decided. Each call starts again from the front.
+fn Model.decide_oldest(edit self) -> Decision<Part>? {
+  for at in 0..@waiting.size {
+    (sometimes, always) = @overruns(@waiting[at].amounts)
+    if not always.is_empty() { return :refused(@waiting.remove(at).id, always) }
+    if sometimes.is_empty() {
+      proposal = @waiting.remove(at)
+      @open.push(proposal)
+      return :admitted(proposal.id)
+    }
+  }
+
+  none
+}
+
+type Amount = Int where -4 <= it <= 4
+
+// A step's number picks one of the proposals that are open or waiting.
+type Step =
+  | propose(Part, Amount)
+  | propose_two(Part, Amount, Part, Amount)
+  | propose_many(List<(Part, Amount)>)
+  | confirm(u8)
+  | cancel(u8)
+
+// Takes each step in the bag and in the model, and returns all the decisions that were made.
+fn compare(steps: [Step]) -> List<Decision<Part>> {
+  var bag = Bag<Part>.new(), model = Model {}, decisions = List<Decision<Part>>()
+  for part in Part.all { bag.add_key(part, first_count, limits_of(part)) }
+  for step in steps {
+    match step {
+      :propose(a, m) => propose(edit bag, edit model, [(a, m)])
+      :propose_two(a, m, b, n) => propose(edit bag, edit model, [(a, m), (b, n)])
+      :propose_many(all) => propose(edit bag, edit model, all.map(((a, m)) => (a, Int(m))))
+      :confirm(pick) => decisions.append(settle(edit bag, edit model, pick, true))
+      :cancel(pick) => decisions.append(settle(edit bag, edit model, pick, false))
+    }
+
+    expect_same_state(bag, model)
+  }
+
+  decisions
+}
+
+fn propose(edit bag: Bag<Part>, edit model: Model, amounts: [(Part, Int)]) {
+  expect bag.propose(amounts) == model.propose(amounts)
+}
+
+fn settle(
+  edit bag: Bag<Part>,
+  edit model: Model,
+  pick: u8,
+  is_confirmed: Bool,
+) -> List<Decision<Part>> {
+  live = model.open + model.waiting
+  if live.is_empty() { return [] }
+  proposal = live[Int(pick) % live.size]
+  if is_confirmed and model.waiting.has(proposal) {
+    expect bag.confirm(proposal.id) fails :still_waiting
+    return []
+  }
+
+  decisions = if is_confirmed { bag.confirm(proposal.id) } else { bag.cancel(proposal.id) }
+  expect decisions == model.settle(proposal, is_confirmed)
+  expect bag.confirm(proposal.id) fails :unknown_proposal
+  decisions
+}
+
+fn expect_same_state(bag: Bag<Part>, model: Model) {
+  outcomes = model.outcomes()
+  for part in Part.all {
+    expect outcomes.all(state => is_within_limits(state, part))
+    reachable = outcomes.map(state => state[Int(part)]).sorted()
+    (lowest, highest) = (reachable[0], reachable[reachable.size - 1])
+    expect bag.counts(part) == Counts { lowest, count: model.state[Int(part)], highest }
+  }
+
+  for number in 1..=model.issued {
+    id = ProposalId { number }
+    waiting = model.waiting.first_where(proposal => proposal.id == id)
+    expect bag.is_open(id) == model.open.any(proposal => proposal.id == id)
+    expect bag.is_waiting(id) == (waiting is not none)
+    expect bag.waiting_on(id) == waiting.map(proposal => model.deciders(proposal.amounts))
+  }
+}
+
+test "the bag agrees with the model" (steps: List<Step>) { _ = compare(steps) }
+
+// Generated lists are often too short to build up a queue.
+test "the bag agrees with the model over long runs, with many admitted and many refused" {
+  var decisions = List<Decision<Part>>()
+  for seed in 0..20 {
+    var rng = random.new(seed)
+    decisions.append(compare(List.filled_by(200, _ => random_step(edit rng))))
+  }
+
+  expect decisions.count(decision => decision is :admitted(_)) >= 100
+  expect decisions.count(decision => decision is :refused(_, _)) >= 100
+}
+
+fn random_step(edit rng: random.Rng) -> Step {
+  (a, b) = (Part.all[rng.below(3)], Part.all[rng.below(3)])
+  (m, n) = (Amount(rng.below(7) - 3), Amount(rng.below(7) - 3))
+  match rng.below(8) {
+    0..=2 => :propose(a, m)
+    3..=4 => :propose_two(a, m, b, n)
+    5..=6 => :confirm(u8(rng.below(256)))
+    else => :cancel(u8(rng.below(256)))
+  }
+}
