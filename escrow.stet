@@ -61,6 +61,8 @@ pub fn Bag.add_key(edit self, key: K, count: Int, limits: Limits = Limits {}) fa
     other == key or identical(@ledger.tallies.get(other), (old @ledger).tallies.get(other))
   }
 
+  claim identical(@ledger.open, old @ledger.open) and identical(@waitlist, old @waitlist)
+
   if @ledger.tallies.has(key) { fail :already_added }
   first = Tally.of(count, limits) else fail :outside_limits
   @ledger.add_key(key, first)
@@ -68,6 +70,11 @@ pub fn Bag.add_key(edit self, key: K, count: Int, limits: Limits = Limits {}) fa
 
 // Returns none for a key that hasn't been added.
 pub fn Bag.counts(self, key: K) -> Counts? {
+  claim if result is some(counts) {
+    @limits(key) is some(limits)
+      and limits.min <= counts.lowest <= counts.count <= counts.highest <= limits.max
+  }
+
   found = try @ledger.tallies.get(key)
   Counts { lowest: found.lowest, count: found.count, highest: found.highest }
 }
@@ -83,6 +90,13 @@ pub fn Bag.is_waiting(self, id: ProposalId) -> Bool { @waitlist.proposals.has(id
 // Returns the open proposals that a waiting one depends on now, oldest first, or none if it isn't
 // waiting. They may differ from those in its first answer.
 pub fn Bag.waiting_on(self, id: ProposalId) -> List<ProposalId>? {
+  claim (result is not none) == @is_waiting(id)
+  claim if result is some(deciders) {
+    not deciders.is_empty() and ids.is_oldest_first(deciders) and every other: ProposalId {
+      deciders.has(other) == @ledger.is_decider(other, @waitlist.proposals[id])
+    }
+  }
+
   @ledger.deciders(try @waitlist.proposals.get(id))
 }
 
@@ -91,6 +105,25 @@ pub fn Bag.waiting_on(self, id: ProposalId) -> List<ProposalId>? {
 pub fn Bag.propose(edit self, amounts: [(K, Int)]) -> Answer<K> fails UnknownKey<K> {
   claim fails == any pair in amounts { (old self).counts(pair.0) is none }
   claim if fails { identical(self, old self) }
+  claim if succeeds { (result is :accepted(_)) == (old self).is_safe(amounts) }
+  claim if succeeds {
+    (result is :impossible(_))
+      == any pair in amounts { (old self).is_out_of_reach(pair.0, amounts) }
+  }
+
+  claim if succeeds and result is :accepted(id) {
+    @is_open(id) and @has_added(old self, id, amounts) and @has_set_aside(old self, amounts)
+  }
+
+  claim if succeeds and result is :undecided(id, deciders) {
+    @waiting_on(id) == deciders
+      and @has_added(old self, id, amounts)
+      and identical(@ledger, old @ledger)
+  }
+
+  claim if succeeds and result is :impossible(keys) {
+    identical(self, old self) and every key: K { keys.has(key) == @is_out_of_reach(key, amounts) }
+  }
 
   for (key, _) in amounts {
     if not @ledger.tallies.has(key) { fail UnknownKey { key } }
@@ -121,7 +154,13 @@ fn Bag.new_id(edit self) -> ProposalId {
 // Applies an open proposal's changes to the counts. Returns a decision for each waiting proposal
 // that this admits or refuses, in the order that they arrived.
 pub fn Bag.confirm(edit self, id: ProposalId) -> List<Decision<K>> fails SettleError {
+  claim never panics
+  claim terminates
   claim succeeds == (old self).is_open(id)
+  claim if fails { identical(self, old self) }
+  claim if succeeds {
+    @has_settled(old self, id, :confirmed) and @has_reported(old self, id, result)
+  }
 
   if @is_waiting(id) { fail :still_waiting }
   @settle(id, :confirmed)
@@ -131,6 +170,10 @@ pub fn Bag.confirm(edit self, id: ProposalId) -> List<Decision<K>> fails SettleE
 // `confirm` does.
 pub fn Bag.cancel(edit self, id: ProposalId) -> List<Decision<K>> fails SettleError {
   claim succeeds == ((old self).is_open(id) or (old self).is_waiting(id))
+  claim if fails { identical(self, old self) }
+  claim if succeeds {
+    @has_settled(old self, id, :canceled) and @has_reported(old self, id, result)
+  }
 
   if not @is_waiting(id) { return @settle(id, :canceled) }
 
@@ -140,7 +183,91 @@ pub fn Bag.cancel(edit self, id: ProposalId) -> List<Decision<K>> fails SettleEr
 }
 
 fn Bag.settle(edit self, id: ProposalId, outcome: Outcome) -> List<Decision<K>> fails SettleError {
+  claim succeeds == (old self).is_open(id)
+  claim if fails { identical(self, old self) }
+  claim if succeeds {
+    @has_settled(old self, id, outcome) and @has_reported(old self, id, result)
+  }
+
   if not @is_open(id) { fail :unknown_proposal }
   settled = @ledger.settle(id, outcome)
   admission.reconsider(edit @ledger, edit @waitlist, settled)
+}
+
+// The claims above are written in terms of these definitions, which are never compiled.
+
+// What a proposal that's open or waiting would add to a key.
+pub spec fn Bag.amount(self, id: ProposalId, key: K) -> Int {
+  if @waitlist.proposals.get(id) is some(changes) {
+    changes.get(key) else 0
+  } else {
+    @ledger.amount(id, key)
+  }
+}
+
+// Whether each key's total would fit at both its lowest and its highest count.
+pub spec fn Bag.is_safe(self, amounts: [(K, Int)]) -> Bool {
+  every pair in amounts {
+    total = ledger.total_for(pair.0, amounts)
+    @ledger.tallies.get(pair.0) is some(found)
+      and found.limits.min <= found.lowest + total
+      and found.highest + total <= found.limits.max
+  }
+}
+
+// Whether a key's total would go under its limit even from its highest count, or over it even from
+// its lowest.
+pub spec fn Bag.is_out_of_reach(self, key: K, amounts: [(K, Int)]) -> Bool {
+  found = @ledger.tallies.get(key) else return false
+  total = ledger.total_for(key, amounts)
+  found.highest + total < found.limits.min or found.limits.max < found.lowest + total
+}
+
+// Whether a proposal of these amounts has been given the next id, with the others left as they
+// were.
+spec fn Bag.has_added(self, before: Bag<K>, id: ProposalId, amounts: [(K, Int)]) -> Bool {
+  id.number == before.next_number
+    and @next_number == id.number + 1
+    and (every key: K { @amount(id, key) == ledger.total_for(key, amounts) })
+    and @ledger.has_other_proposals_of(before.ledger, id)
+    and @waitlist.has_other_proposals_of(before.waitlist, id)
+}
+
+// Whether every key's range has widened by its total, with its count and its limits unchanged.
+spec fn Bag.has_set_aside(self, before: Bag<K>, amounts: [(K, Int)]) -> Bool {
+  @ledger.has_only_accepted_since(before.ledger) and every key, earlier in before.ledger.tallies {
+    total = ledger.total_for(key, amounts)
+    @ledger.tallies[key].lowest == earlier.lowest + min(total, 0)
+      and @ledger.tallies[key].highest == earlier.highest + max(total, 0)
+  }
+}
+
+// Whether a proposal is gone, the counts have changed by its amounts only if it was confirmed, and
+// the other open proposals are as they were.
+spec fn Bag.has_settled(self, before: Bag<K>, id: ProposalId, outcome: Outcome) -> Bool {
+  not @is_open(id)
+    and not @is_waiting(id)
+    and @next_number == before.next_number
+    and @ledger.has_same_keys(before.ledger)
+    and (every key, earlier in before.ledger.tallies {
+      change = if outcome == :confirmed { before.amount(id, key) } else { 0 }
+      @ledger.tallies[key].count == earlier.count + change
+        and @ledger.tallies[key].limits == earlier.limits
+    })
+    and every other, changes in before.ledger.open {
+      other == id or identical(@ledger.open.get(other), some(changes))
+    }
+}
+
+// Whether the decisions report, in arrival order, just the proposals that stopped waiting when this
+// one was settled.
+spec fn Bag.has_reported(self, before: Bag<K>, id: ProposalId, decisions: [Decision<K>]) -> Bool {
+  if before.is_waiting(id) {
+    return decisions.is_empty()
+      and identical(@ledger, before.ledger)
+      and @waitlist.has_other_proposals_of(before.waitlist, id)
+  }
+
+  admission.is_in_arrival_order(decisions)
+    and admission.is_account_of(decisions, before.ledger, before.waitlist, @ledger, @waitlist)
 }

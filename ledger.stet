@@ -115,6 +115,7 @@ pub fn Ledger.hopeless_keys(self, changes: Changes<K>) -> List<K> {
 pub fn Ledger.deciders(self, changes: Changes<K>) -> List<ProposalId> {
   proved require @has_keys_of(changes)
   claim every id: ProposalId { result.has(id) == @is_decider(id, changes) }
+  claim if @is_in_doubt(changes) { not result.is_empty() }
   claim ids.is_oldest_first(result)
 
   var deciders = List<ProposalId>()
@@ -125,11 +126,16 @@ pub fn Ledger.deciders(self, changes: Changes<K>) -> List<ProposalId> {
       }
     }
 
+    invariant every each, change in changes {
+      if not _rest.has(each) and @tallies[each].fit(change) == :doubtful { not deciders.is_empty() }
+    }
+
     found = @tallies[key]
     prove every id: ProposalId { (found.holds.get(id) else 0) == @amount(id, key) }
     if found.fit(amount) == :doubtful { deciders.append(found.holders()) }
   }
 
+  prove if not deciders.is_empty() { deciders.has(deciders[0]) }
   ids.oldest_first(deciders)
 }
 

@@ -54,6 +54,7 @@ pub fn Tally.fit(self, amount: Amount) -> Fit {
 // Returns the open proposals that would change this count.
 pub fn Tally.holders(self) -> List<ProposalId> {
   claim every id: ProposalId { result.has(id) == ((@holds.get(id) else 0) != 0) }
+  claim if @lowest < @highest { not result.is_empty() }
 
   @holds.filter_map((id, amount) => if amount != 0 { id } else { none })
 }
