@@ -36,6 +36,10 @@ pub fn reconsider<K: Key + Copy + Owned>(
     not ledger.open.has(id) and ledger.is_in_doubt(changes)
   }
 
+  claim every id, changes in old waitlist.proposals {
+    if (old ledger).is_in_doubt(changes) { waitlist.proposals.has(id) }
+  }
+
   claim is_account_of(result, old ledger, old waitlist, ledger, waitlist)
   claim is_in_arrival_order(result)
 
@@ -48,6 +52,12 @@ pub fn reconsider<K: Key + Copy + Owned>(
       not ledger.open.has(each)
         and ledger.has_keys_of(changes)
         and (ledger.is_in_doubt(changes) or candidates[at..].has(each))
+    }
+
+    invariant every each, changes in old waitlist.proposals {
+      if (old ledger).is_in_doubt(changes) {
+        waitlist.proposals.has(each) and ledger.is_in_doubt(changes)
+      }
     }
 
     invariant is_account_of(decisions, old ledger, old waitlist, ledger, waitlist)
@@ -90,7 +100,11 @@ fn decide<K: Key + Copy + Owned>(
     some(:admitted(admitted)) => admitted == id
       and identical(ledger.open.get(id), some(changes))
       and not waitlist.proposals.has(id)
-    some(:refused(refused, _)) => refused == id
+    some(:refused(refused, keys)) => refused == id
+      and (every key: K {
+        keys.has(key)
+          == (changes.has(key) and (old ledger).tallies[key].fit(changes[key]) == :hopeless)
+      })
       and (old ledger).has_fit(changes, :hopeless)
       and not ledger.open.has(id)
       and not waitlist.proposals.has(id)

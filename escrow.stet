@@ -41,6 +41,12 @@ pub type Bag<K: Key + Copy + Owned> { ledger: Ledger<K>, waitlist: Waitlist<K>, 
   claim every id, _ in @waitlist.proposals { id.number < @next_number and not @ledger.open.has(id) }
   // No proposal is left waiting once it could be accepted or refused.
   claim every _, changes in @waitlist.proposals { @ledger.is_in_doubt(changes) }
+  // A proposal that has ended never comes back.
+  claim every pub method {
+    every id: ProposalId {
+      if (old self).has_ended(id) { @has_ended(id) }
+    }
+  }
 
 pub fn Bag.new() -> Bag<K> {
   claim every key: K { result.counts(key) is none }
@@ -62,6 +68,7 @@ pub fn Bag.add_key(edit self, key: K, count: Int, limits: Limits = Limits {}) fa
   }
 
   claim identical(@ledger.open, old @ledger.open) and identical(@waitlist, old @waitlist)
+  claim @next_number == old @next_number
 
   if @ledger.tallies.has(key) { fail :already_added }
   first = Tally.of(count, limits) else fail :outside_limits
@@ -70,6 +77,8 @@ pub fn Bag.add_key(edit self, key: K, count: Int, limits: Limits = Limits {}) fa
 
 // Returns none for a key that hasn't been added.
 pub fn Bag.counts(self, key: K) -> Counts? {
+  claim result == @ledger.tallies.get(key)
+    .map(found => Counts { lowest: found.lowest, count: found.count, highest: found.highest })
   claim if result is some(counts) {
     @limits(key) is some(limits)
       and limits.min <= counts.lowest <= counts.count <= counts.highest <= limits.max
@@ -162,6 +171,8 @@ pub fn Bag.confirm(edit self, id: ProposalId) -> List<Decision<K>> fails SettleE
     @has_settled(old self, id, :confirmed) and @has_reported(old self, id, result)
   }
 
+  claim @has_kept_bystanders(old self, id)
+
   if @is_waiting(id) { fail :still_waiting }
   @settle(id, :confirmed)
 }
@@ -174,6 +185,8 @@ pub fn Bag.cancel(edit self, id: ProposalId) -> List<Decision<K>> fails SettleEr
   claim if succeeds {
     @has_settled(old self, id, :canceled) and @has_reported(old self, id, result)
   }
+
+  claim @has_kept_bystanders(old self, id)
 
   if not @is_waiting(id) { return @settle(id, :canceled) }
 
@@ -189,6 +202,8 @@ fn Bag.settle(edit self, id: ProposalId, outcome: Outcome) -> List<Decision<K>> 
     @has_settled(old self, id, outcome) and @has_reported(old self, id, result)
   }
 
+  claim @has_kept_bystanders(old self, id)
+
   if not @is_open(id) { fail :unknown_proposal }
   settled = @ledger.settle(id, outcome)
   admission.reconsider(edit @ledger, edit @waitlist, settled)
@@ -203,6 +218,11 @@ pub spec fn Bag.amount(self, id: ProposalId, key: K) -> Int {
   } else {
     @ledger.amount(id, key)
   }
+}
+
+// Whether an id has been given out, and its proposal has since been settled or refused.
+pub spec fn Bag.has_ended(self, id: ProposalId) -> Bool {
+  id.number < @next_number and not @is_open(id) and not @is_waiting(id)
 }
 
 // Whether each key's total would fit at both its lowest and its highest count.
@@ -270,4 +290,11 @@ spec fn Bag.has_reported(self, before: Bag<K>, id: ProposalId, decisions: [Decis
 
   admission.is_in_arrival_order(decisions)
     and admission.is_account_of(decisions, before.ledger, before.waitlist, @ledger, @waitlist)
+}
+
+// Whether every other proposal that was waiting, but not on this one, is still waiting.
+spec fn Bag.has_kept_bystanders(self, before: Bag<K>, id: ProposalId) -> Bool {
+  every other, changes in before.waitlist.proposals {
+    other == id or before.ledger.is_decider(id, changes) or @is_waiting(other)
+  }
 }

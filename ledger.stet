@@ -197,6 +197,12 @@ pub fn Ledger.settle(edit self, id: ProposalId, outcome: Outcome) -> Changes<K> 
     }
   }
 
+  claim every waiting: Changes<K> {
+    if (old self).is_in_doubt(waiting) and not (old self).is_decider(id, waiting) {
+      @is_in_doubt(waiting)
+    }
+  }
+
   changes = @open.swap_remove(id) else panic("only an open proposal is settled")
   for key, _ in changes {
     invariant every each: K { @tallies.has(each) == (old @tallies).has(each) }

@@ -103,10 +103,11 @@ pub spec fn Tally.is_after_hold(self, before: Tally, id: ProposalId, amount: Amo
 
 pub spec fn Tally.is_after_settling(self, before: Tally, id: ProposalId, outcome: Outcome) -> Bool {
   amount = before.holds.get(id) else return false
-  @count == before.count + (if outcome == :confirmed { amount } else { 0 })
+  applied = if outcome == :confirmed { amount } else { 0 }
+  @count == before.count + applied
     and @limits == before.limits
-    and before.lowest <= @lowest
-    and @highest <= before.highest
+    and @lowest == before.lowest + applied - min(amount, 0)
+    and @highest == before.highest + applied - max(amount, 0)
     and not @holds.has(id)
     and @has_other_holds_of(before, id)
 }
