@@ -32,7 +32,11 @@ pub type Answer<K: Key + Copy + Owned> =
 // What became of a waiting proposal: `admitted(id)`, or `refused(id, keys)`.
 pub type Decision<K: Key + Copy + Owned> = admission.Decision<K>
 
-pub data UnknownKey<K: Key + Copy + Owned> { key: K }
+// The amount at this position in a proposal's list is for a key that hasn't been added. Holding the
+// key itself would make this generic, and a caller couldn't then pass on failures from two kinds of
+// bag.
+pub data UnknownKey { position: Int }
+
 pub type AddKeyError = already_added | outside_limits
 pub type SettleError = unknown_proposal | still_waiting
 
@@ -111,7 +115,7 @@ pub fn Bag.waiting_on(self, id: ProposalId) -> List<ProposalId>? {
 
 // Proposes to add each amount to its key, all together. A withdrawal is a negative amount. If a key
 // is listed more than once, its amounts are added up, and only the total has to fit.
-pub fn Bag.propose(edit self, amounts: [(K, Int)]) -> Answer<K> fails UnknownKey<K> {
+pub fn Bag.propose(edit self, amounts: [(K, Int)]) -> Answer<K> fails UnknownKey {
   claim fails == any pair in amounts { (old self).counts(pair.0) is none }
   claim if fails { identical(self, old self) }
   claim if succeeds { (result is :accepted(_)) == (old self).is_safe(amounts) }
@@ -134,8 +138,8 @@ pub fn Bag.propose(edit self, amounts: [(K, Int)]) -> Answer<K> fails UnknownKey
     identical(self, old self) and every key: K { keys.has(key) == @is_out_of_reach(key, amounts) }
   }
 
-  for (key, _) in amounts {
-    if not @ledger.tallies.has(key) { fail UnknownKey { key } }
+  for position, (key, _) in amounts {
+    if not @ledger.tallies.has(key) { fail UnknownKey { position } }
   }
 
   changes = ledger.totals(amounts)

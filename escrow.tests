@@ -74,7 +74,7 @@ test "a proposal that fails on one key holds nothing in the others" {
   var bag = hardware()
   expect bag.propose([("nuts", -1), ("bolts", 6)]) == :impossible(["bolts"])
   expect bag.propose([("bolts", 6), ("nuts", -6)]) == :impossible(["bolts", "nuts"])
-  expect bag.propose([("nuts", -1), ("pins", 0)]) fails UnknownKey { key: "pins" }
+  expect bag.propose([("nuts", -1), ("pins", 0)]) fails UnknownKey { position: 1 }
   expect bag.range("nuts") == (5, 5, 5)
 }
 
@@ -186,4 +186,14 @@ test "an addition that's only waiting doesn't make a withdrawal possible" {
   addition = bag.waiting([("bolts", 5)])
   expect bag.propose([("bolts", -11)]) == :impossible(["bolts"])
   expect bag.cancel(sale) == [:refused(withdrawal, ["bolts"]), :admitted(addition)]
+}
+
+fn take_one_from_each(edit parts: Bag<Text>, edit seats: Bag<Int>) {
+  _ = parts.propose([("nuts", -1)])
+  _ = seats.propose([(7, -1)])
+}
+
+test "one function can pass on failures from bags with different types of key" {
+  var parts = hardware(), seats = Bag<Int>.new()
+  expect take_one_from_each(edit parts, edit seats) fails UnknownKey { position: 0 }
 }
