@@ -10,6 +10,12 @@ pub type Call =
   | cancel(ProposalId)
 
 fn make(edit bag: Bag<Text>, call: Call) {
+  claim every id: ProposalId {
+    if (old bag).is_open(id) and call != :confirm(id) and call != :cancel(id) {
+      bag.is_open(id) and every key: Text { bag.amount(id, key) == (old bag).amount(id, key) }
+    }
+  }
+
   match call {
     :add_key(key, count, limits) => bag.add_key(key, count, limits) catch _ {}
     :propose(amounts) => _ = bag.propose(amounts) catch _ { return }
