@@ -22,3 +22,15 @@
 6. Waiting proposals are reconsidered in arrival order. None is lost, or left waiting once it can
    be decided.
 7. An undecided proposal is told of every open proposal that could decide it.
+
+## Other rules
+- Both limits are inclusive, and either may be negative. A key can't be removed, and its limits
+  can't be changed. For a quota that changes, count what's free and propose changes to that.
+- If a proposal lists a key more than once, only the total has to fit. An empty proposal is
+  accepted, and so is a total of 0, whose key doesn't make it matter to others.
+- Only open proposals count toward an answer. A withdrawal that needs a waiting addition is
+  impossible, or is refused in its turn, even if that addition is admitted just after it.
+- Ids count up from 1 in arrival order, and an impossible proposal gets none. Named proposals are
+  listed oldest first, and impossible keys in the order that the proposal first listed them.
+- The bag forgets a proposal that's settled or refused, so settling it again fails with
+  `:unknown_proposal`. An id doesn't say which bag it came from.
