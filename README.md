@@ -81,7 +81,9 @@ settlement) on those keys. So a queue for one key takes quadratic time to drain:
   once, in arrival order.
 - An undecided proposal names just the open ones that change a key on which it's in doubt, and there
   is always at least one. Settling a proposal that `waiting_on` doesn't name leaves it waiting.
+- A call that fails gives the right reason, and `UnknownKey` has the position of the first key that
+  hasn't been added.
 
 The proofs are checked for Text keys. Other types of key use the same code, and are only tested, as
-are the order of the keys in a refusal and the position in an `UnknownKey`. tests/model.tests
-compares the bag with a model that lists every outcome of the open proposals.
+is the order of the keys in a refusal. tests/model.tests compares the bag with a model that lists
+every outcome of the open proposals.

@@ -62,6 +62,10 @@ pub fn Bag.new() -> Bag<K> {
 // Starts counting a key. A proposal can only name keys that have been added.
 pub fn Bag.add_key(edit self, key: K, count: Int, limits: Limits = Limits {}) fails AddKeyError {
   claim succeeds == ((old self).counts(key) is none and limits.min <= count <= limits.max)
+  claim if fails {
+    if (old self).counts(key) is none { fails :outside_limits } else { fails :already_added }
+  }
+
   claim if fails { identical(self, old self) }
   claim if succeeds {
     @counts(key) == Counts { lowest: count, count, highest: count } and @limits(key) == limits
@@ -117,6 +121,10 @@ pub fn Bag.waiting_on(self, id: ProposalId) -> List<ProposalId>? {
 // is listed more than once, its amounts are added up, and only the total has to fit.
 pub fn Bag.propose(edit self, amounts: [(K, Int)]) -> Answer<K> fails UnknownKey {
   claim fails == any pair in amounts { (old self).counts(pair.0) is none }
+  claim if fails UnknownKey { position } {
+    position == amounts.find_where(pair => (old self).counts(pair.0) is none)
+  }
+
   claim if fails { identical(self, old self) }
   claim if succeeds { (result is :accepted(_)) == (old self).is_safe(amounts) }
   claim if succeeds {
@@ -170,6 +178,10 @@ pub fn Bag.confirm(edit self, id: ProposalId) -> List<Decision<K>> fails SettleE
   claim never panics
   claim terminates
   claim succeeds == (old self).is_open(id)
+  claim if fails {
+    if (old self).is_waiting(id) { fails :still_waiting } else { fails :unknown_proposal }
+  }
+
   claim if fails { identical(self, old self) }
   claim if succeeds {
     @has_settled(old self, id, :confirmed) and @has_reported(old self, id, result)
@@ -185,7 +197,7 @@ pub fn Bag.confirm(edit self, id: ProposalId) -> List<Decision<K>> fails SettleE
 // `confirm` does.
 pub fn Bag.cancel(edit self, id: ProposalId) -> List<Decision<K>> fails SettleError {
   claim succeeds == ((old self).is_open(id) or (old self).is_waiting(id))
-  claim if fails { identical(self, old self) }
+  claim if fails { fails :unknown_proposal and identical(self, old self) }
   claim if succeeds {
     @has_settled(old self, id, :canceled) and @has_reported(old self, id, result)
   }
@@ -201,7 +213,7 @@ pub fn Bag.cancel(edit self, id: ProposalId) -> List<Decision<K>> fails SettleEr
 
 fn Bag.settle(edit self, id: ProposalId, outcome: Outcome) -> List<Decision<K>> fails SettleError {
   claim succeeds == (old self).is_open(id)
-  claim if fails { identical(self, old self) }
+  claim if fails { fails :unknown_proposal and identical(self, old self) }
   claim if succeeds {
     @has_settled(old self, id, outcome) and @has_reported(old self, id, result)
   }
