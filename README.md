@@ -83,6 +83,8 @@ settlement) on those keys. So a queue for one key takes quadratic time to drain:
   is always at least one. Settling a proposal that `waiting_on` doesn't name leaves it waiting.
 - A call that fails gives the right reason, and `UnknownKey` has the position of the first key that
   hasn't been added.
+- Every call ends, and none panics, except `propose` once the bag has given out all of its
+  2^63 - 2 ids. That's the one call of `panic` that `stet add` reports.
 
 The proofs are checked for Text keys. Other types of key use the same code, and are only tested, as
 is the order of the keys in a refusal. tests/model.tests compares the bag with a model that lists

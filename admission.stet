@@ -4,7 +4,7 @@ import ./ids { ProposalId }
 import ./ledger { Changes, Ledger }
 import ./waitlist { Waitlist }
 
-must only panic explicitly
+must not panic
 
 pub type Decision<K: Key + Copy + Owned> =
   // The proposal is now open, and can be confirmed at any time.

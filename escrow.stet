@@ -10,6 +10,7 @@ import ./tally { Outcome, Tally }
 import ./waitlist { Waitlist }
 
 must only panic explicitly
+must terminate
 
 // Identifies a proposal. A bag never uses one twice, and gives later proposals larger numbers.
 // Nothing ties it to one bag, so use it only with the bag that it came from.
@@ -53,6 +54,8 @@ pub type Bag<K: Key + Copy + Owned> { ledger: Ledger<K>, waitlist: Waitlist<K>, 
   }
 
 pub fn Bag.new() -> Bag<K> {
+  claim never panics
+  claim terminates
   claim every key: K { result.counts(key) is none }
   claim every id: ProposalId { not result.is_open(id) and not result.is_waiting(id) }
 
@@ -61,6 +64,8 @@ pub fn Bag.new() -> Bag<K> {
 
 // Starts counting a key. A proposal can only name keys that have been added.
 pub fn Bag.add_key(edit self, key: K, count: Int, limits: Limits = Limits {}) fails AddKeyError {
+  claim never panics
+  claim terminates
   claim succeeds == ((old self).counts(key) is none and limits.min <= count <= limits.max)
   claim if fails {
     if (old self).counts(key) is none { fails :outside_limits } else { fails :already_added }
@@ -85,6 +90,8 @@ pub fn Bag.add_key(edit self, key: K, count: Int, limits: Limits = Limits {}) fa
 
 // Returns none for a key that hasn't been added.
 pub fn Bag.counts(self, key: K) -> Counts? {
+  claim never panics
+  claim terminates
   claim result == @ledger.tallies.get(key)
     .map(found => Counts { lowest: found.lowest, count: found.count, highest: found.highest })
   claim if result is some(counts) {
@@ -97,16 +104,33 @@ pub fn Bag.counts(self, key: K) -> Counts? {
 }
 
 // Returns none for a key that hasn't been added.
-pub fn Bag.limits(self, key: K) -> Limits? { @ledger.tallies.get(key)?.limits }
+pub fn Bag.limits(self, key: K) -> Limits? {
+  claim never panics
+  claim terminates
+
+  @ledger.tallies.get(key)?.limits
+}
 
 // Whether a proposal has been accepted, and hasn't been settled yet.
-pub fn Bag.is_open(self, id: ProposalId) -> Bool { @ledger.open.has(id) }
+pub fn Bag.is_open(self, id: ProposalId) -> Bool {
+  claim never panics
+  claim terminates
 
-pub fn Bag.is_waiting(self, id: ProposalId) -> Bool { @waitlist.proposals.has(id) }
+  @ledger.open.has(id)
+}
+
+pub fn Bag.is_waiting(self, id: ProposalId) -> Bool {
+  claim never panics
+  claim terminates
+
+  @waitlist.proposals.has(id)
+}
 
 // Returns the open proposals that a waiting one depends on now, oldest first, or none if it isn't
 // waiting. They may differ from those in its first answer.
 pub fn Bag.waiting_on(self, id: ProposalId) -> List<ProposalId>? {
+  claim never panics
+  claim terminates
   claim (result is not none) == @is_waiting(id)
   claim if result is some(deciders) {
     not deciders.is_empty() and ids.is_oldest_first(deciders) and every other: ProposalId {
@@ -120,6 +144,8 @@ pub fn Bag.waiting_on(self, id: ProposalId) -> List<ProposalId>? {
 // Proposes to add each amount to its key, all together. A withdrawal is a negative amount. If a key
 // is listed more than once, its amounts are added up, and only the total has to fit.
 pub fn Bag.propose(edit self, amounts: [(K, Int)]) -> Answer<K> fails UnknownKey {
+  claim never panics except [out_of_ids]
+  claim terminates
   claim fails == any pair in amounts { (old self).counts(pair.0) is none }
   claim if fails UnknownKey { position } {
     position == amounts.find_where(pair => (old self).counts(pair.0) is none)
@@ -168,9 +194,13 @@ pub fn Bag.propose(edit self, amounts: [(K, Int)]) -> Answer<K> fails UnknownKey
 }
 
 fn Bag.new_id(edit self) -> ProposalId {
-  @next_number += 1
-  ProposalId { number: @next_number - 1 }
+  id = ProposalId { number: @next_number }
+  @next_number = @next_number.checked_add(1) else out_of_ids()
+  id
 }
+
+// At a billion proposals a second, this would take almost 300 years.
+fn out_of_ids() -> never { panic("the bag has given out every id") }
 
 // Applies an open proposal's changes to the counts. Returns a decision for each waiting proposal
 // that this admits or refuses, in the order that they arrived.
@@ -196,6 +226,8 @@ pub fn Bag.confirm(edit self, id: ProposalId) -> List<Decision<K>> fails SettleE
 // Drops a proposal that's open or waiting, and leaves the counts as they are. Returns decisions as
 // `confirm` does.
 pub fn Bag.cancel(edit self, id: ProposalId) -> List<Decision<K>> fails SettleError {
+  claim never panics
+  claim terminates
   claim succeeds == ((old self).is_open(id) or (old self).is_waiting(id))
   claim if fails { fails :unknown_proposal and identical(self, old self) }
   claim if succeeds {

@@ -1,3 +1,6 @@
+import sim
+import tasks
+
 // There are 5 nuts and 5 bolts, with room for 10 of each.
 fn hardware() -> Bag<Text> {
   var bag = Bag<Text>.new()
@@ -109,6 +112,17 @@ test "a count can cross the whole range of an Int, and no further" {
   expect bag.range("debt") == (least, least, most)
   _ = bag.confirm(rise)
   expect bag.range("debt") == (most, most, most)
+}
+
+test "a bag that runs out of ids panics, and doesn't use one again" {
+  var bag = hardware()
+  bag.next_number = Int.max_value() - 1
+  expect bag.accepted([]).number == Int.max_value() - 1
+  sim.allow_panics(1)
+  expect tasks.isolated(() => {
+    var full = copy bag
+    _ = full.accepted([])
+  }) fails tasks.StopReport { .. }
 }
 
 test "a waiting proposal holds nothing, and can't be confirmed" {

@@ -1,6 +1,6 @@
 // The ids of proposals, which also record the order of their arrival.
 
-must only panic explicitly
+must not panic
 
 // A proposal that arrived later has a larger number.
 pub data ProposalId { number: Int }

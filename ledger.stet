@@ -3,7 +3,7 @@
 import ./ids { ProposalId }
 import ./tally { Amount, Fit, Outcome, Tally }
 
-must only panic explicitly
+must not panic
 
 // What a proposal adds to each key that it names.
 pub type Changes<K: Key + Copy + Owned> = Map<K, Amount>
@@ -203,7 +203,7 @@ pub fn Ledger.settle(edit self, id: ProposalId, outcome: Outcome) -> Changes<K> 
     }
   }
 
-  changes = @open.swap_remove(id) else panic("only an open proposal is settled")
+  changes = @open.swap_remove(id) else never
   for key, _ in changes {
     invariant every each: K { @tallies.has(each) == (old @tallies).has(each) }
     invariant every each, before in old @tallies {

@@ -2,7 +2,7 @@
 
 import ./ids { ProposalId }
 
-must only panic explicitly
+must not panic
 
 // The least and the most that a count may be. Both are allowed.
 pub data Limits { min: Int = 0, max: Int = Int.max_value() }
@@ -72,7 +72,7 @@ pub fn Tally.settle(edit self, id: ProposalId, outcome: Outcome) {
   proved require @holds.has(id)
   claim @is_after_settling(old self, id, outcome)
 
-  amount = @holds.swap_remove(id) else panic("only a proposal that holds an amount is settled")
+  amount = @holds.swap_remove(id) else never
   prove @lowest - min(amount, 0) <= @count <= @highest - max(amount, 0)
   match outcome {
     :confirmed => {

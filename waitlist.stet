@@ -4,7 +4,7 @@
 import ./ids { ProposalId }
 import ./ledger { Changes }
 
-must only panic explicitly
+must not panic
 
 pub type Waitlist<K: Key + Copy + Owned> {
   pub readonly proposals: Map<ProposalId, Changes<K>>,
@@ -57,7 +57,7 @@ pub fn Waitlist.remove(edit self, id: ProposalId) -> Changes<K> {
   claim identical(result, (old @proposals)[id])
   claim not @proposals.has(id) and @has_other_proposals_of(old self, id)
 
-  changes = @proposals.swap_remove(id) else panic("only a waiting proposal is removed")
+  changes = @proposals.swap_remove(id) else never
   for key, _ in changes {
     invariant every _, listed in @by_key { not listed.is_empty() }
     invariant every each: K {
