@@ -1,7 +1,10 @@
 // Reconsiders the waiting proposals after an open one has been settled.
 
+part proofs/admission
+
 import ./ids { ProposalId }
 import ./ledger { Changes, Ledger }
+import ./tally { Fit }
 import ./waitlist { Waitlist }
 
 must not panic
@@ -42,8 +45,15 @@ pub fn reconsider<K: Key + Copy + Owned>(
 
   claim is_account_of(result, old ledger, old waitlist, ledger, waitlist)
   claim is_in_arrival_order(result)
+  claim is_judged_in_turn(result, old waitlist, ledger, waitlist)
 
   var decisions = List<Decision<K>>()
+  prove every id, _ in waitlist.proposals {
+    ledger.is_in_doubt(waitlist.proposals[id]) == was_in_doubt(id, decisions, waitlist, ledger)
+  } by {
+    turn_is_now(id, decisions, waitlist, ledger)
+  }
+
   candidates = waitlist.sharing_a_key(settled)
   for at, id in candidates {
     invariant ledger.has_only_accepted_since(old ledger)
@@ -66,7 +76,22 @@ pub fn reconsider<K: Key + Copy + Owned>(
       every i in at..candidates.size { decision.id().number < candidates[i].number }
     }
 
-    if decide(edit ledger, edit waitlist, id) is some(decision) { decisions.push(decision) }
+    invariant every decision in decisions { is_deserved(decision, decisions, old waitlist, ledger) }
+    invariant every each, _ in waitlist.proposals {
+      candidates[at..].has(each) or was_in_doubt(each, decisions, old waitlist, ledger)
+    }
+
+    spec ledger_before = ledger
+    prove every each: ProposalId {
+      candidates[at..].has(each) == (each == id or candidates[at + 1..].has(each))
+    }
+
+    prove identical(waitlist.proposals.get(id), (old waitlist).proposals.get(id))
+    proof turn_is_now(id, decisions, old waitlist, ledger)
+    if decide(edit ledger, edit waitlist, id) is some(decision) {
+      proof turns_stand(decision, decisions, old waitlist, ledger_before, ledger)
+      decisions.push(decision)
+    }
   }
 
   decisions
@@ -94,10 +119,17 @@ fn decide<K: Key + Copy + Owned>(
   }
 
   spec changes = (old waitlist).proposals[id]
+  claim if result is some(:admitted(_)) {
+    ledger.has_set_aside(old ledger, changes)
+  } else {
+    identical(ledger, old ledger)
+  }
+
   claim match result {
     none =>
       ledger.is_in_doubt(changes) and identical(waitlist, old waitlist) and not ledger.open.has(id)
     some(:admitted(admitted)) => admitted == id
+      and (every key, amount in changes { (old ledger).tallies[key].fit(amount) == :certain })
       and identical(ledger.open.get(id), some(changes))
       and not waitlist.proposals.has(id)
     some(:refused(refused, keys)) => refused == id
@@ -149,4 +181,79 @@ pub spec fn is_account_of<K: Key + Copy + Owned>(
           :refused(id, _) => not ledger.open.has(id)
         }
     }
+}
+
+// Whether each proposal that was waiting got the answer that a new one would have got in its turn.
+pub spec fn is_judged_in_turn<K: Key + Copy + Owned>(
+  decisions: [Decision<K>],
+  before: Waitlist<K>,
+  ledger: Ledger<K>,
+  waitlist: Waitlist<K>,
+) -> Bool {
+  (every decision in decisions { is_deserved(decision, decisions, before, ledger) })
+    and every id, _ in waitlist.proposals { was_in_doubt(id, decisions, before, ledger) }
+}
+
+// Whether an admitted proposal was safe in its turn, or a refusal names just the keys that were out
+// of reach then, of which there's at least one.
+spec fn is_deserved<K: Key + Copy + Owned>(
+  decision: Decision<K>,
+  decisions: [Decision<K>],
+  before: Waitlist<K>,
+  ledger: Ledger<K>,
+) -> Bool {
+  changes = before.proposals.get(decision.id()) else return false
+  match decision {
+    :admitted(id) => every key, _ in changes {
+      fit_in_turn(id, key, decisions, before, ledger) == :certain
+    }
+    :refused(id, keys) => not keys.is_empty() and every key: K {
+      keys.has(key)
+        == (changes.has(key) and fit_in_turn(id, key, decisions, before, ledger) == :hopeless)
+    }
+  }
+}
+
+// Whether a proposal could be neither admitted nor refused in its turn.
+spec fn was_in_doubt<K: Key + Copy + Owned>(
+  id: ProposalId,
+  decisions: [Decision<K>],
+  before: Waitlist<K>,
+  ledger: Ledger<K>,
+) -> Bool {
+  opaque
+
+  changes = before.proposals.get(id) else return false
+  (every key, _ in changes { fit_in_turn(id, key, decisions, before, ledger) != :hopeless })
+    and any key, _ in changes { fit_in_turn(id, key, decisions, before, ledger) == :doubtful }
+}
+
+// How a waiting proposal's amount fitted a key in its turn, when only earlier ones had been
+// decided. The key's range then was the one that it has now, less what has been admitted since.
+spec fn fit_in_turn<K: Key + Copy + Owned>(
+  id: ProposalId,
+  key: K,
+  decisions: [Decision<K>],
+  before: Waitlist<K>,
+  ledger: Ledger<K>,
+) -> Fit {
+  opaque
+
+  now = ledger.tallies.get(key) else return :hopeless
+  lowest = now.lowest - decisions.sum(each => min(admitted_since(id, each, key, before), 0))
+  highest = now.highest - decisions.sum(each => max(admitted_since(id, each, key, before), 0))
+  amount = before.amount(id, key)
+  if highest + amount < now.limits.min or now.limits.max < lowest + amount { return :hopeless }
+  if now.limits.min <= lowest + amount and highest + amount <= now.limits.max { return :certain }
+  :doubtful
+}
+
+// What a decision sets aside in a key, if it admits this proposal or a later one.
+spec fn admitted_since<K: Key + Copy + Owned>(
+  turn: ProposalId,
+  decision: Decision<K>,
+  key: K,
+  before: Waitlist<K>,
+) -> Int {
+  if decision is :admitted(id) and turn.number <= id.number { before.amount(id, key) } else { 0 }
 }

@@ -328,7 +328,7 @@ spec fn Bag.has_settled(self, before: Bag<K>, id: ProposalId, outcome: Outcome) 
 }
 
 // Whether the decisions report, in arrival order, just the proposals that stopped waiting when this
-// one was settled.
+// one was settled, and each waiting proposal was judged in its turn as a new one would have been.
 spec fn Bag.has_reported(self, before: Bag<K>, id: ProposalId, decisions: [Decision<K>]) -> Bool {
   if before.is_waiting(id) {
     return decisions.is_empty()
@@ -338,6 +338,7 @@ spec fn Bag.has_reported(self, before: Bag<K>, id: ProposalId, decisions: [Decis
 
   admission.is_in_arrival_order(decisions)
     and admission.is_account_of(decisions, before.ledger, before.waitlist, @ledger, @waitlist)
+    and admission.is_judged_in_turn(decisions, before.waitlist, @ledger, @waitlist)
 }
 
 // Whether every other proposal that was waiting, but not on this one, is still waiting.

@@ -237,6 +237,16 @@ pub spec fn Ledger.has_only_accepted_since(self, before: Ledger<K>) -> Bool {
     and every id, changes in before.open { identical(@open.get(id), some(changes)) }
 }
 
+// Whether every key's range has widened by its amount in these changes, and by nothing else.
+pub spec fn Ledger.has_set_aside(self, before: Ledger<K>, changes: Changes<K>) -> Bool {
+  @has_same_keys(before) and every key, earlier in before.tallies {
+    amount = changes.get(key) else 0
+    @tallies[key].limits == earlier.limits
+      and @tallies[key].lowest == earlier.lowest + min(amount, 0)
+      and @tallies[key].highest == earlier.highest + max(amount, 0)
+  }
+}
+
 pub proof fn doubt_survives_accepting<K: Key + Copy + Owned>(
   before: Ledger<K>,
   after: Ledger<K>,

@@ -3,6 +3,7 @@
 
 import ./ids { ProposalId }
 import ./ledger { Changes }
+import ./tally { Amount }
 
 must not panic
 
@@ -95,6 +96,12 @@ pub fn Waitlist.sharing_a_key(self, changes: Changes<K>) -> List<ProposalId> {
   }
 
   ids.oldest_first(found)
+}
+
+// What a waiting proposal would add to a key.
+pub spec fn Waitlist.amount(self, id: ProposalId, key: K) -> Amount {
+  changes = @proposals.get(id) else return 0
+  changes.get(key) else 0
 }
 
 pub spec fn Waitlist.has_other_proposals_of(self, before: Waitlist<K>, id: ProposalId) -> Bool {
