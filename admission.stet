@@ -4,7 +4,7 @@ part proofs/admission
 
 import ./ids { ProposalId }
 import ./ledger { Changes, Ledger }
-import ./tally { Fit }
+import ./tally { Amount, Fit }
 import ./waitlist { Waitlist }
 
 must not panic
@@ -46,6 +46,8 @@ pub fn reconsider<K: Key + Copy + Owned>(
   claim is_account_of(result, old ledger, old waitlist, ledger, waitlist)
   claim is_in_arrival_order(result)
   claim is_judged_in_turn(result, old waitlist, ledger, waitlist)
+  claim refuses_nothing_that_fits(result, old waitlist, ledger)
+  claim lets_nobody_overtake(result, old waitlist)
 
   var decisions = List<Decision<K>>()
   prove every id, _ in waitlist.proposals {
@@ -81,6 +83,12 @@ pub fn reconsider<K: Key + Copy + Owned>(
       candidates[at..].has(each) or was_in_doubt(each, decisions, old waitlist, ledger)
     }
 
+    invariant refuses_nothing_that_fits(decisions, old waitlist, old ledger)
+    invariant lets_nobody_overtake(decisions, old waitlist)
+    invariant every each, changes in old waitlist.proposals {
+      candidates[at..].has(each) or decisions.has(:admitted(each)) or ledger.is_unsafe(changes)
+    }
+
     spec ledger_before = ledger
     prove every each: ProposalId {
       candidates[at..].has(each) == (each == id or candidates[at + 1..].has(each))
@@ -88,9 +96,32 @@ pub fn reconsider<K: Key + Copy + Owned>(
 
     prove identical(waitlist.proposals.get(id), (old waitlist).proposals.get(id))
     proof turn_is_now(id, decisions, old waitlist, ledger)
+    prove every earlier, _ in old waitlist.proposals {
+      if earlier.number < id.number and (old waitlist).asks_no_more(earlier, id) {
+        decisions.has(:admitted(earlier)) or ledger.is_unsafe((old waitlist).proposals[id])
+      }
+    } by {
+      more_is_unsafe_too(earlier, id, old waitlist, ledger)
+    }
+
     if decide(edit ledger, edit waitlist, id) is some(decision) {
+      prove if decision is :refused(_, keys) {
+        every key: K {
+          if keys.has(key) {
+            (old ledger).would_overrun(key, (old waitlist).amount(id, key))
+          }
+        }
+      }
+
       proof turns_stand(decision, decisions, old waitlist, ledger_before, ledger)
+      proof unsafe_survives_accepting(ledger_before, ledger)
       decisions.push(decision)
+    }
+  }
+
+  prove every key: K {
+    every amount: Amount {
+      ledger.would_overrun(key, amount) == (old ledger).would_overrun(key, amount)
     }
   }
 
@@ -181,6 +212,37 @@ pub spec fn is_account_of<K: Key + Copy + Owned>(
           :refused(id, _) => not ledger.open.has(id)
         }
     }
+}
+
+// Whether each key that a refusal names would leave its limits, from the count as it stands.
+pub spec fn refuses_nothing_that_fits<K: Key + Copy + Owned>(
+  decisions: [Decision<K>],
+  before: Waitlist<K>,
+  ledger: Ledger<K>,
+) -> Bool {
+  every decision in decisions {
+    if decision is :refused(id, keys) {
+      not keys.is_empty() and every key: K {
+        if keys.has(key) { ledger.would_overrun(key, before.amount(id, key)) }
+      }
+    }
+  }
+}
+
+// Whether each admitted proposal had every earlier one that asks for no more admitted too.
+pub spec fn lets_nobody_overtake<K: Key + Copy + Owned>(
+  decisions: [Decision<K>],
+  before: Waitlist<K>,
+) -> Bool {
+  every later: ProposalId {
+    every earlier, _ in before.proposals {
+      if earlier.number < later.number
+          and before.asks_no_more(earlier, later)
+          and decisions.has(:admitted(later)) {
+        decisions.has(:admitted(earlier))
+      }
+    }
+  }
 }
 
 // Whether each proposal that was waiting got the answer that a new one would have got in its turn.

@@ -217,6 +217,7 @@ pub fn Bag.confirm(edit self, id: ProposalId) -> List<Decision<K>> fails SettleE
     @has_settled(old self, id, :confirmed) and @has_reported(old self, id, result)
   }
 
+  claim if succeeds { @has_wronged_nobody(old self, result) }
   claim @has_kept_bystanders(old self, id)
 
   if @is_waiting(id) { fail :still_waiting }
@@ -234,6 +235,7 @@ pub fn Bag.cancel(edit self, id: ProposalId) -> List<Decision<K>> fails SettleEr
     @has_settled(old self, id, :canceled) and @has_reported(old self, id, result)
   }
 
+  claim if succeeds { @has_wronged_nobody(old self, result) }
   claim @has_kept_bystanders(old self, id)
 
   if not @is_waiting(id) { return @settle(id, :canceled) }
@@ -250,6 +252,7 @@ fn Bag.settle(edit self, id: ProposalId, outcome: Outcome) -> List<Decision<K>> 
     @has_settled(old self, id, outcome) and @has_reported(old self, id, result)
   }
 
+  claim if succeeds { @has_wronged_nobody(old self, result) }
   claim @has_kept_bystanders(old self, id)
 
   if not @is_open(id) { fail :unknown_proposal }
@@ -339,6 +342,13 @@ spec fn Bag.has_reported(self, before: Bag<K>, id: ProposalId, decisions: [Decis
   admission.is_in_arrival_order(decisions)
     and admission.is_account_of(decisions, before.ledger, before.waitlist, @ledger, @waitlist)
     and admission.is_judged_in_turn(decisions, before.waitlist, @ledger, @waitlist)
+}
+
+// Whether nobody was turned away from stock that's there, and nobody jumped the queue. These say
+// what mustn't happen without using the rule that proposals are judged by.
+spec fn Bag.has_wronged_nobody(self, before: Bag<K>, decisions: [Decision<K>]) -> Bool {
+  admission.refuses_nothing_that_fits(decisions, before.waitlist, @ledger)
+    and admission.lets_nobody_overtake(decisions, before.waitlist)
 }
 
 // Whether every other proposal that was waiting, but not on this one, is still waiting.

@@ -78,6 +78,19 @@ pub spec fn Ledger.is_in_doubt(self, changes: Changes<K>) -> Bool {
     and @has_fit(changes, :doubtful)
 }
 
+// Whether there's a key that these changes might not fit.
+pub spec fn Ledger.is_unsafe(self, changes: Changes<K>) -> Bool {
+  any key, amount in changes { @tallies.has(key) and @tallies[key].fit(amount) != :certain }
+}
+
+// Whether an amount would take a key out of its limits, from its confirmed count.
+pub spec fn Ledger.would_overrun(self, key: K, amount: Amount) -> Bool {
+  opaque
+
+  found = @tallies.get(key) else return false
+  not found.limits.min <= found.count + amount <= found.limits.max
+}
+
 // A proposal fits as badly as its worst key does.
 pub fn Ledger.fit(self, changes: Changes<K>) -> Fit {
   proved require @has_keys_of(changes)

@@ -104,6 +104,13 @@ pub spec fn Waitlist.amount(self, id: ProposalId, key: K) -> Amount {
   changes.get(key) else 0
 }
 
+// Whether a proposal's amount for every key is between 0 and the other's.
+pub spec fn Waitlist.asks_no_more(self, id: ProposalId, other: ProposalId) -> Bool {
+  every key: K {
+    min(@amount(other, key), 0) <= @amount(id, key) <= max(@amount(other, key), 0)
+  }
+}
+
 pub spec fn Waitlist.has_other_proposals_of(self, before: Waitlist<K>, id: ProposalId) -> Bool {
   every other: ProposalId {
     other == id or identical(@proposals.get(other), before.proposals.get(other))

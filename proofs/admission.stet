@@ -55,3 +55,21 @@ proof fn turns_stand<K: Key + Copy + Owned>(
     }
   }
 }
+
+proof fn more_is_unsafe_too<K: Key + Copy + Owned>(
+  less: ProposalId,
+  more: ProposalId,
+  waitlist: Waitlist<K>,
+  ledger: Ledger<K>,
+) {
+  require waitlist.proposals.has(less) and waitlist.proposals.has(more)
+  require waitlist.asks_no_more(less, more)
+  claim if ledger.is_unsafe(waitlist.proposals[less]) { ledger.is_unsafe(waitlist.proposals[more]) }
+}
+
+proof fn unsafe_survives_accepting<K: Key + Copy + Owned>(before: Ledger<K>, after: Ledger<K>) {
+  require after.has_only_accepted_since(before)
+  claim every changes: Changes<K> {
+    if before.is_unsafe(changes) { after.is_unsafe(changes) }
+  }
+}
