@@ -271,6 +271,16 @@ pub spec fn Bag.amount(self, id: ProposalId, key: K) -> Int {
   }
 }
 
+// A key's count once these open proposals have been confirmed, and the others canceled.
+pub spec fn Bag.count_after(self, key: K, confirmed: [ProposalId]) -> Int {
+  (@ledger.tallies.get(key)?.count else 0) + confirmed.sum(id => @amount(id, key))
+}
+
+// Whether these proposals are all open, and none is listed twice.
+pub spec fn Bag.is_mix(self, confirmed: [ProposalId]) -> Bool {
+  confirmed.all_distinct(id => id) and every id in confirmed { @is_open(id) }
+}
+
 // Whether an id has been given out, and its proposal has since been settled or refused.
 pub spec fn Bag.has_ended(self, id: ProposalId) -> Bool {
   id.number < @next_number and not @is_open(id) and not @is_waiting(id)
@@ -356,4 +366,50 @@ spec fn Bag.has_kept_bystanders(self, before: Bag<K>, id: ProposalId) -> Bool {
   every other, changes in before.waitlist.proposals {
     other == id or before.ledger.is_decider(id, changes) or @is_waiting(other)
   }
+}
+
+// Whichever open proposals are confirmed, a count ends between its lowest and its highest, and so
+// within its limits.
+pub proof fn every_mix_is_within_limits<K: Key + Copy + Owned>(
+  bag: Bag<K>,
+  key: K,
+  confirmed: [ProposalId],
+) {
+  require bag.is_mix(confirmed)
+  claim if bag.counts(key) is some(counts) and bag.limits(key) is some(limits) {
+    limits.min <= counts.lowest <= bag.count_after(key, confirmed) <= counts.highest <= limits.max
+  }
+
+  found = bag.ledger.tallies.get(key) else return
+  mix_is_an_outcome(bag, key, confirmed)
+  tally.every_outcome_is_in_range(found, confirmed)
+}
+
+// Confirming just a key's withdrawals takes it to its lowest, and just its additions to its
+// highest.
+pub proof fn both_ends_are_reached<K: Key + Copy + Owned>(bag: Bag<K>, key: K) {
+  spec withdrawals = bag.ledger.open.keys().filter(id => bag.amount(id, key) < 0)
+  spec additions = bag.ledger.open.keys().filter(id => bag.amount(id, key) > 0)
+  claim bag.is_mix(withdrawals) and bag.is_mix(additions)
+  claim if bag.counts(key) is some(counts) {
+    bag.count_after(key, withdrawals) == counts.lowest
+      and bag.count_after(key, additions) == counts.highest
+  }
+
+  prove bag.is_mix(withdrawals) and bag.is_mix(additions)
+  found = bag.ledger.tallies.get(key) else return
+  mix_is_an_outcome(bag, key, withdrawals)
+  mix_is_an_outcome(bag, key, additions)
+  prove every id, amount in found.holds {
+    withdrawals.has(id) == (amount < 0) and additions.has(id) == (amount > 0)
+  }
+}
+
+proof fn mix_is_an_outcome<K: Key + Copy + Owned>(bag: Bag<K>, key: K, confirmed: [ProposalId]) {
+  require bag.is_mix(confirmed) and bag.ledger.tallies.has(key)
+  claim bag.count_after(key, confirmed) == bag.ledger.tallies[key].count_after(confirmed)
+
+  found = bag.ledger.tallies[key]
+  prove every id in confirmed { bag.amount(id, key) == (found.holds.get(id) else 0) }
+  tally.outcome_is_a_sum(found, confirmed)
 }

@@ -88,3 +88,35 @@ pub fn only_named_proposals_matter(
   make(edit bag, if is_confirmed { :confirm(other) } else { :cancel(other) })
   bag.is_waiting(id)
 }
+
+// Open proposals can be settled in any order and with any outcomes. No call fails, and a count ends
+// where `count_after` says, within its limits, whatever was admitted along the way.
+pub fn any_mix_can_be_settled(
+  edit bag: Bag<Text>,
+  order: [ProposalId],
+  confirmed: Set<ProposalId>,
+  key: Text,
+) -> ProofOnly<Bool> {
+  proved require bag.is_mix(order) and bag.counts(key) is not none
+  claim succeeds and result
+
+  spec before = bag
+  for at, id in order {
+    invariant every i in at..order.size {
+      bag.is_open(order[i]) and bag.amount(order[i], key) == before.amount(order[i], key)
+    }
+
+    invariant bag.limits(key) == before.limits(key)
+    invariant bag.counts(key) is some(counts)
+      and counts.count == before.count_after(key, order[..at].filter(each => confirmed.has(each)))
+
+    _ = if confirmed.has(id) { bag.confirm(id) } else { bag.cancel(id) }
+  }
+
+  proof_only(
+    bag.counts(key) is some(counts)
+      and before.limits(key) is some(limits)
+      and counts.count == before.count_after(key, order.filter(id => confirmed.has(id)))
+      and limits.min <= counts.count <= limits.max
+  )
+}

@@ -117,10 +117,31 @@ spec fn Tally.has_other_holds_of(self, before: Tally, id: ProposalId) -> Bool {
 }
 
 // The count that results if the chosen holds are confirmed, and the others are canceled.
-pub spec fn Tally.count_after(self, chosen: Set<ProposalId>) -> Int {
+pub spec fn Tally.count_after(self, chosen: [ProposalId]) -> Int {
   @count + @holds.entry_list().sum(hold => if chosen.has(hold.key) { hold.value } else { 0 })
 }
 
-pub proof fn every_outcome_is_in_range(tally: Tally, chosen: Set<ProposalId>) {
+pub proof fn every_outcome_is_in_range(tally: Tally, chosen: [ProposalId]) {
   claim tally.lowest <= tally.count_after(chosen) <= tally.highest
+}
+
+// Adding up the chosen holds gives the same total in the order that they were chosen.
+pub proof fn outcome_is_a_sum(tally: Tally, chosen: [ProposalId]) {
+  require chosen.all_distinct(id => id)
+  claim tally.count_after(chosen) == tally.count + chosen.sum(id => tally.holds.get(id) else 0)
+
+  last = chosen.last() else return
+  rest = chosen[..chosen.size - 1]
+  outcome_is_a_sum(tally, rest)
+  prove not rest.has(last)
+  prove every id: ProposalId { chosen.has(id) == (rest.has(id) or id == last) }
+  holds = tally.holds.entry_list()
+  if holds.find_where(hold => hold.key == last) is some(at) {
+    sum_differs_at(
+      holds,
+      at,
+      hold => if chosen.has(hold.key) { hold.value } else { 0 },
+      hold => if rest.has(hold.key) { hold.value } else { 0 },
+    )
+  }
 }
