@@ -413,3 +413,30 @@ proof fn mix_is_an_outcome<K: Key + Copy + Owned>(bag: Bag<K>, key: K, confirmed
   prove every id in confirmed { bag.amount(id, key) == (found.holds.get(id) else 0) }
   tally.outcome_is_a_sum(found, confirmed)
 }
+
+// A proposal that's accepted fits after every mix, and a key that's called impossible fits after
+// none. Any other key fits at one of its ends, which some mix reaches.
+pub proof fn answers_are_true_of_every_mix<K: Key + Copy + Owned>(
+  bag: Bag<K>,
+  amounts: [(K, Int)],
+  key: K,
+  confirmed: [ProposalId],
+) {
+  require bag.is_mix(confirmed)
+
+  spec total = ledger.total_for(key, amounts)
+  claim if bag.limits(key) is some(limits) and bag.is_safe(amounts) {
+    limits.min <= bag.count_after(key, confirmed) + total <= limits.max
+  }
+
+  claim if bag.limits(key) is some(limits) and bag.counts(key) is some(counts) {
+    if bag.is_out_of_reach(key, amounts) {
+      not limits.min <= bag.count_after(key, confirmed) + total <= limits.max
+    } else {
+      limits.min <= counts.lowest + total <= limits.max
+        or limits.min <= counts.highest + total <= limits.max
+    }
+  }
+
+  every_mix_is_within_limits(bag, key, confirmed)
+}
