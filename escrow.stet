@@ -56,6 +56,7 @@ pub type Bag<K: Key + Copy + Owned> { ledger: Ledger<K>, waitlist: Waitlist<K>, 
 pub fn Bag.new() -> Bag<K> {
   claim never panics
   claim terminates
+  claim result.next_number == 1
   claim every key: K { result.counts(key) is none }
   claim every id: ProposalId { not result.is_open(id) and not result.is_waiting(id) }
 
@@ -195,12 +196,16 @@ pub fn Bag.propose(edit self, amounts: [(K, Int)]) -> Answer<K> fails UnknownKey
 
 fn Bag.new_id(edit self) -> ProposalId {
   id = ProposalId { number: @next_number }
-  @next_number = @next_number.checked_add(1) else out_of_ids()
+  @next_number = @next_number.checked_add(1) else out_of_ids(@next_number)
   id
 }
 
 // At a billion proposals a second, this would take almost 300 years.
-fn out_of_ids() -> never { panic("the bag has given out every id") }
+fn out_of_ids(next_number: Int) -> never {
+  proved require next_number == Int.max_value()
+
+  panic("the bag has given out every id")
+}
 
 // Applies an open proposal's changes to the counts. Returns a decision for each waiting proposal
 // that this admits or refuses, in the order that they arrived.
