@@ -1,6 +1,6 @@
 // Compares the bag with a model that lists every outcome of the open proposals, and that looks at
 // every waiting proposal after each settlement.
-import escrow { Answer, Bag, Counts, Decision, Limits, ProposalId }
+import escrow { Answer, Bag, Counts, Decision, Limits, ProposalId, UnknownKey }
 import random
 
 // With few keys and narrow limits, proposals often compete.
@@ -14,13 +14,14 @@ table limits_of(part: Part) -> Limits {
 
 const first_count = 3
 
-// A count for each part, in the order of Part.all.
+// A count for each part, in the order of Part.all. It's 0 until the part is added.
 type State = List<Int>
 
 data Proposal { id: ProposalId, amounts: List<(Part, Int)> }
 
 type Model {
-  state: State = [first_count, first_count, first_count],
+  limits: Map<Part, Limits> = Map(),
+  state: State = [0, 0, 0],
   open: List<Proposal> = [],
   waiting: List<Proposal> = [],
   issued: Int = 0,
@@ -32,8 +33,8 @@ fn applied(state: State, amounts: [(Part, Int)]) -> State {
   next
 }
 
-fn is_within_limits(state: State, part: Part) -> Bool {
-  limits_of(part).min <= state[Int(part)] <= limits_of(part).max
+fn Model.is_within_limits(self, state: State, part: Part) -> Bool {
+  @limits[part].min <= state[Int(part)] <= @limits[part].max
 }
 
 fn Model.outcomes(self) -> List<State> {
@@ -50,8 +51,8 @@ fn Model.overruns(self, amounts: [(Part, Int)]) -> (List<Part>, List<Part>) {
   ends = @outcomes().map(state => applied(state, amounts))
   var parts = List<Part>()
   for (part, _) in amounts { parts.push_unique(part) }
-  sometimes = parts.filter(part => ends.any(end => not is_within_limits(end, part)))
-  always = parts.filter(part => ends.all(end => not is_within_limits(end, part)))
+  sometimes = parts.filter(part => ends.any(end => not @is_within_limits(end, part)))
+  always = parts.filter(part => ends.all(end => not @is_within_limits(end, part)))
   (sometimes, always)
 }
 
@@ -113,11 +114,15 @@ type Step =
   | propose_many(List<(Part, Amount)>)
   | confirm(u8)
   | cancel(u8)
+  | add_key(Part, Amount, Amount, Amount)  // Its min, its count and its max.
 
 // Takes each step in the bag and in the model, and returns all the decisions that were made.
-fn compare(steps: [Step]) -> List<Decision<Part>> {
+fn compare(first_parts: [Part], steps: [Step]) -> List<Decision<Part>> {
   var bag = Bag<Part>.new(), model = Model {}, decisions = List<Decision<Part>>()
-  for part in Part.all { bag.add_key(part, first_count, limits_of(part)) }
+  for part in first_parts {
+    add_key(edit bag, edit model, part, first_count, limits_of(part))
+  }
+
   for step in steps {
     match step {
       :propose(a, m) => propose(edit bag, edit model, [(a, m)])
@@ -125,6 +130,8 @@ fn compare(steps: [Step]) -> List<Decision<Part>> {
       :propose_many(all) => propose(edit bag, edit model, all.map(((a, m)) => (a, Int(m))))
       :confirm(pick) => decisions.append(settle(edit bag, edit model, pick, true))
       :cancel(pick) => decisions.append(settle(edit bag, edit model, pick, false))
+      :add_key(part, low, count, high) =>
+        add_key(edit bag, edit model, part, count, Limits { min: low, max: high })
     }
 
     expect_same_state(bag, model)
@@ -133,8 +140,24 @@ fn compare(steps: [Step]) -> List<Decision<Part>> {
   decisions
 }
 
+fn add_key(edit bag: Bag<Part>, edit model: Model, part: Part, count: Int, limits: Limits) {
+  if model.limits.has(part) {
+    expect bag.add_key(part, count, limits) fails :already_added
+  } else if count < limits.min or count > limits.max {
+    expect bag.add_key(part, count, limits) fails :outside_limits
+  } else {
+    expect bag.add_key(part, count, limits) succeeds
+    model.limits[part] = limits
+    model.state[Int(part)] = count
+  }
+}
+
 fn propose(edit bag: Bag<Part>, edit model: Model, amounts: [(Part, Int)]) {
-  expect bag.propose(amounts) == model.propose(amounts)
+  if amounts.find_where(((part, _)) => not model.limits.has(part)) is some(first) {
+    expect bag.propose(amounts) fails UnknownKey { position } and position == first
+  } else {
+    expect bag.propose(amounts) == model.propose(amounts)
+  }
 }
 
 fn settle(
@@ -154,19 +177,26 @@ fn settle(
   decisions = if is_confirmed { bag.confirm(proposal.id) } else { bag.cancel(proposal.id) }
   expect decisions == model.settle(proposal, is_confirmed)
   expect bag.confirm(proposal.id) fails :unknown_proposal
+  expect bag.cancel(proposal.id) fails :unknown_proposal
   decisions
 }
 
 fn expect_same_state(bag: Bag<Part>, model: Model) {
   outcomes = model.outcomes()
   for part in Part.all {
-    expect outcomes.all(state => is_within_limits(state, part))
+    expect bag.limits(part) == model.limits.get(part)
+    if not model.limits.has(part) {
+      expect bag.counts(part) is none
+      continue
+    }
+
+    expect outcomes.all(state => model.is_within_limits(state, part))
     reachable = outcomes.map(state => state[Int(part)]).sorted()
     (lowest, highest) = (reachable[0], reachable[reachable.size - 1])
     expect bag.counts(part) == Counts { lowest, count: model.state[Int(part)], highest }
   }
 
-  for number in 1..=model.issued {
+  for number in 0..=model.issued + 1 {
     id = ProposalId { number }
     waiting = model.waiting.first_where(proposal => proposal.id == id)
     expect bag.is_open(id) == model.open.any(proposal => proposal.id == id)
@@ -175,18 +205,39 @@ fn expect_same_state(bag: Bag<Part>, model: Model) {
   }
 }
 
-test "the bag agrees with the model" (steps: List<Step>) { _ = compare(steps) }
+test "the bag agrees with the model" (steps: List<Step>) { _ = compare(Part.all, steps) }
+
+test "the bag agrees with the model when keys are added along the way" (
+  first_parts: List<Part>,
+  steps: List<Step>,
+) {
+  _ = compare(first_parts, steps)
+}
 
 // Generated lists are often too short to build up a queue.
 test "the bag agrees with the model over long runs, with many admitted and many refused" {
   var decisions = List<Decision<Part>>()
   for seed in 0..20 {
     var rng = random.new(seed)
-    decisions.append(compare(List.filled_by(200, _ => random_step(edit rng))))
+    decisions.append(compare(Part.all, List.filled_by(200, _ => random_step(edit rng))))
   }
 
   expect decisions.count(decision => decision is :admitted(_)) >= 100
   expect decisions.count(decision => decision is :refused(_, _)) >= 100
+}
+
+test "the bag agrees with the model when a key is added to a busy bag" {
+  var late_refusals = 0
+  for seed in 0..20 {
+    var rng = random.new(seed)
+    var steps = List.filled_by(120, _ => random_step(edit rng))
+    steps.insert(20, :add_key(:bolts, -1, 0, 4))
+    steps.insert(40, :add_key(:pins, -4, -2, -1))
+    late_refusals += compare([:nuts], steps)
+      .count(decision => decision is :refused(_, parts) and not parts.has(:nuts))
+  }
+
+  expect late_refusals >= 20
 }
 
 fn random_step(edit rng: random.Rng) -> Step {
