@@ -114,6 +114,23 @@ test "a count can cross the whole range of an Int, and no further" {
   expect bag.range("debt") == (most, most, most)
 }
 
+test "a total that's wider than an Int waits, and is then admitted or refused" {
+  (least, most) = (Int.min_value(), Int.max_value())
+  var bag = Bag<Text>.new()
+  bag.add_key("debt", least, Limits { min: least })
+  rise = bag.accepted([("debt", most), ("debt", most), ("debt", 1)])
+  fall = bag.waiting([("debt", least), ("debt", least + 1)])
+  nudge = bag.waiting([("debt", 1)])
+  if each(true, false) {
+    expect bag.confirm(rise) == [:admitted(fall)] and bag.range("debt") == (least, most, most)
+    expect bag.confirm(fall) == [:admitted(nudge)]
+  } else {
+    expect bag.cancel(rise) == [:refused(fall, ["debt"]), :admitted(nudge)]
+  }
+
+  expect bag.range("debt") == (least, least, least + 1)
+}
+
 test "a bag that runs out of ids panics, and doesn't use one again" {
   var bag = hardware()
   bag.next_number = Int.max_value() - 1

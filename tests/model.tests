@@ -14,8 +14,9 @@ table limits_of(part: Part) -> Limits {
 
 const first_count = 3
 
-// A count for each part, in the order of Part.all. It's 0 until the part is added.
-type State = List<Int>
+// A count for each part, in the order of Part.all. It's 0 until the part is added. An i128 has
+// room for a count that's outside any limits.
+type State = List<i128>
 
 data Proposal { id: ProposalId, amounts: List<(Part, Int)> }
 
@@ -116,22 +117,34 @@ type Step =
   | cancel(u8)
   | add_key(Part, Amount, Amount, Amount)  // Its min, its count and its max.
 
-// Takes each step in the bag and in the model, and returns all the decisions that were made.
-fn compare(first_parts: [Part], steps: [Step]) -> List<Decision<Part>> {
-  var bag = Bag<Part>.new(), model = Model {}, decisions = List<Decision<Part>>()
-  for part in first_parts {
-    add_key(edit bag, edit model, part, first_count, limits_of(part))
-  }
+// Unlike a step, a call may have any Int in it.
+type Call = add_key(Part, Int, Limits) | propose(List<(Part, Int)>) | confirm(u8) | cancel(u8)
 
-  for step in steps {
-    match step {
-      :propose(a, m) => propose(edit bag, edit model, [(a, m)])
-      :propose_two(a, m, b, n) => propose(edit bag, edit model, [(a, m), (b, n)])
-      :propose_many(all) => propose(edit bag, edit model, all.map(((a, m)) => (a, Int(m))))
+fn Step.call(self) -> Call {
+  match self {
+    :propose(a, m) => :propose([(a, m)])
+    :propose_two(a, m, b, n) => :propose([(a, m), (b, n)])
+    :propose_many(all) => :propose(all.map(((a, m)) => (a, Int(m))))
+    :confirm(pick) => :confirm(pick)
+    :cancel(pick) => :cancel(pick)
+    :add_key(part, low, count, high) => :add_key(part, count, Limits { min: low, max: high })
+  }
+}
+
+fn compare(first_parts: [Part], steps: [Step]) -> List<Decision<Part>> {
+  setup = first_parts.map(part => Call.add_key(part, first_count, limits_of(part)))
+  compare_calls(setup + steps.map(step => step.call()))
+}
+
+// Makes each call of the bag and of the model, and returns all the decisions that were made.
+fn compare_calls(calls: [Call]) -> List<Decision<Part>> {
+  var bag = Bag<Part>.new(), model = Model {}, decisions = List<Decision<Part>>()
+  for call in calls {
+    match call {
+      :add_key(part, count, limits) => add_key(edit bag, edit model, part, count, limits)
+      :propose(amounts) => propose(edit bag, edit model, amounts)
       :confirm(pick) => decisions.append(settle(edit bag, edit model, pick, true))
       :cancel(pick) => decisions.append(settle(edit bag, edit model, pick, false))
-      :add_key(part, low, count, high) =>
-        add_key(edit bag, edit model, part, count, Limits { min: low, max: high })
     }
 
     expect_same_state(bag, model)
@@ -192,8 +205,9 @@ fn expect_same_state(bag: Bag<Part>, model: Model) {
 
     expect outcomes.all(state => model.is_within_limits(state, part))
     reachable = outcomes.map(state => state[Int(part)]).sorted()
-    (lowest, highest) = (reachable[0], reachable[reachable.size - 1])
-    expect bag.counts(part) == Counts { lowest, count: model.state[Int(part)], highest }
+    (lowest, highest) = (Int(reachable[0]), Int(reachable[reachable.size - 1]))
+    count = Int(model.state[Int(part)])
+    expect bag.counts(part) == Counts { lowest, count, highest }
   }
 
   for number in 0..=model.issued + 1 {
@@ -246,6 +260,47 @@ fn random_step(edit rng: random.Rng) -> Step {
   match rng.below(8) {
     0..=2 => :propose(a, m)
     3..=4 => :propose_two(a, m, b, n)
+    5..=6 => :confirm(u8(rng.below(256)))
+    else => :cancel(u8(rng.below(256)))
+  }
+}
+
+const least = Int.min_value()
+const most = Int.max_value()
+
+// Between them, these put a limit and a count at each end of an Int.
+fn wide_keys() -> List<Call> {
+  [
+    :add_key(:nuts, least, Limits { min: least, max: most }),
+    :add_key(:bolts, most, Limits { min: 0, max: most }),
+    :add_key(:pins, -1, Limits { min: least, max: 0 }),
+  ]
+}
+
+// Each open proposal may double the model's outcomes when the amounts are all different.
+type FewCalls = List<Call> where it.size <= 12
+
+test "the bag agrees with the model for any amounts and limits" (first: FewCalls, calls: FewCalls) {
+  _ = compare_calls(first.filter(call => call is :add_key(_, _, _)) + wide_keys() + calls)
+}
+
+test "the bag agrees with the model when amounts at the ends of an Int wait, and are decided" {
+  var decisions = List<Decision<Part>>()
+  for seed in 0..40 {
+    var rng = random.new(seed)
+    decisions.append(compare_calls(wide_keys() + List.filled_by(150, _ => wide_call(edit rng))))
+  }
+
+  expect decisions.count(decision => decision is :admitted(_)) >= 100
+  expect decisions.count(decision => decision is :refused(_, _)) >= 100
+}
+
+// A part that's listed twice may have a total that no Int holds.
+fn wide_call(edit rng: random.Rng) -> Call {
+  ends = [least, least + 1, least / 2, most / 2, most - 1, most]
+  match rng.below(8) {
+    0..=4 =>
+      :propose(List.filled_by(1 + rng.below(2), _ => (Part.all[rng.below(3)], ends[rng.below(6)])))
     5..=6 => :confirm(u8(rng.below(256)))
     else => :cancel(u8(rng.below(256)))
   }
