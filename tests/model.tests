@@ -48,8 +48,8 @@ fn Model.outcomes(self) -> List<State> {
 }
 
 // Returns the parts that these amounts take out of limits after some outcome, and after every one.
-fn Model.overruns(self, amounts: [(Part, Int)]) -> (List<Part>, List<Part>) {
-  ends = @outcomes().map(state => applied(state, amounts))
+fn Model.overruns(self, outcomes: [State], amounts: [(Part, Int)]) -> (List<Part>, List<Part>) {
+  ends = outcomes.map(state => applied(state, amounts))
   var parts = List<Part>()
   for (part, _) in amounts { parts.push_unique(part) }
   sometimes = parts.filter(part => ends.any(end => not @is_within_limits(end, part)))
@@ -57,8 +57,8 @@ fn Model.overruns(self, amounts: [(Part, Int)]) -> (List<Part>, List<Part>) {
   (sometimes, always)
 }
 
-fn Model.deciders(self, amounts: [(Part, Int)]) -> List<ProposalId> {
-  (parts, _) = @overruns(amounts)
+fn Model.deciders(self, outcomes: [State], amounts: [(Part, Int)]) -> List<ProposalId> {
+  (parts, _) = @overruns(outcomes, amounts)
   changing = @open.filter(proposal => {
     parts.any(part => applied(@state, proposal.amounts)[Int(part)] != @state[Int(part)])
   })
@@ -67,7 +67,8 @@ fn Model.deciders(self, amounts: [(Part, Int)]) -> List<ProposalId> {
 }
 
 fn Model.propose(edit self, amounts: [(Part, Int)]) -> Answer<Part> {
-  (sometimes, always) = @overruns(amounts)
+  outcomes = @outcomes()
+  (sometimes, always) = @overruns(outcomes, amounts)
   if not always.is_empty() { return :impossible(always) }
 
   @issued += 1
@@ -78,7 +79,7 @@ fn Model.propose(edit self, amounts: [(Part, Int)]) -> Answer<Part> {
   }
 
   @waiting.push(Proposal { id, amounts })
-  :undecided(id, @deciders(amounts))
+  :undecided(id, @deciders(outcomes, amounts))
 }
 
 fn Model.settle(edit self, proposal: Proposal, is_confirmed: Bool) -> List<Decision<Part>> {
@@ -93,8 +94,9 @@ fn Model.settle(edit self, proposal: Proposal, is_confirmed: Bool) -> List<Decis
 
 // Decides the oldest waiting proposal that can be decided. Each call starts again from the front.
 fn Model.decide_oldest(edit self) -> Decision<Part>? {
+  outcomes = @outcomes()
   for at in 0..@waiting.size {
-    (sometimes, always) = @overruns(@waiting[at].amounts)
+    (sometimes, always) = @overruns(outcomes, @waiting[at].amounts)
     if not always.is_empty() { return :refused(@waiting.remove(at).id, always) }
     if sometimes.is_empty() {
       proposal = @waiting.remove(at)
@@ -215,7 +217,7 @@ fn expect_same_state(bag: Bag<Part>, model: Model) {
     waiting = model.waiting.first_where(proposal => proposal.id == id)
     expect bag.is_open(id) == model.open.any(proposal => proposal.id == id)
     expect bag.is_waiting(id) == (waiting is not none)
-    expect bag.waiting_on(id) == waiting.map(proposal => model.deciders(proposal.amounts))
+    expect bag.waiting_on(id) == waiting.map(proposal => model.deciders(outcomes, proposal.amounts))
   }
 }
 
