@@ -133,15 +133,5 @@ pub proof fn outcome_is_a_sum(tally: Tally, chosen: [ProposalId]) {
   last = chosen.last() else return
   rest = chosen[..chosen.size - 1]
   outcome_is_a_sum(tally, rest)
-  prove not rest.has(last)
   prove every id: ProposalId { chosen.has(id) == (rest.has(id) or id == last) }
-  holds = tally.holds.entry_list()
-  if holds.find_where(hold => hold.key == last) is some(at) {
-    sum_differs_at(
-      holds,
-      at,
-      hold => if chosen.has(hold.key) { hold.value } else { 0 },
-      hold => if rest.has(hold.key) { hold.value } else { 0 },
-    )
-  }
 }
