@@ -1,0 +1,46 @@
+// Runs the sizes that README.md gives times for, which no generated test comes near.
+import escrow { Bag, Counts, ProposalId }
+
+// Everyone queues for one ticket, and each gives it up in turn.
+fn is_long_queue_served_in_order(size: Int) -> Bool {
+  var bag = Bag<Text>.new(), queue = List<ProposalId>()
+  bag.add_key("ticket", 1)
+  :accepted(first) = bag.propose([("ticket", -1)]) else return false
+  for _ in 0..size {
+    :undecided(id, _) = bag.propose([("ticket", -1)]) else return false
+    queue.push(id)
+  }
+
+  var holder = first
+  for next in queue {
+    if bag.cancel(holder) != [:admitted(next)] { return false }
+    holder = next
+  }
+
+  bag.confirm(holder).is_empty() and bag.counts("ticket") == exactly(0)
+}
+
+// Each key passes its whole count to the next, one at a time, with all the proposals open at once.
+fn is_large_ring_conserved(keys: Int, count: Int) -> Bool {
+  var bag = Bag<Int>.new(), open = List<ProposalId>()
+  for key in 0..keys { bag.add_key(key, count) }
+  for at in 0..keys * count {
+    :accepted(id) = bag.propose([(at % keys, -1), ((at + 1) % keys, 1)]) else return false
+    open.push(id)
+  }
+
+  if bag.counts(0) != Counts { lowest: 0, count, highest: 2 * count } { return false }
+  for id in open { _ = bag.confirm(id) }
+  for key in 0..keys {
+    if bag.counts(key) != exactly(count) { return false }
+  }
+
+  true
+}
+
+fn exactly(count: Int) -> Counts { Counts { lowest: count, count, highest: count } }
+
+fn main() {
+  if not is_long_queue_served_in_order(10_000) { panic("the queue wasn't served in order") }
+  if not is_large_ring_conserved(100_000, 10) { panic("the ring's counts went wrong") }
+}
