@@ -22,10 +22,13 @@
 6. Waiting proposals are reconsidered in arrival order. None is lost, or left waiting once it can
    be decided.
 7. An undecided proposal is told of every open proposal that could decide it.
+8. A waiting proposal is judged by the same rule as a new one. It isn't refused if it fits the
+   confirmed counts, or passed over for a later waiting one that asks for as much.
 
 ## Other rules
 - Both limits are inclusive, and either may be negative. A key can't be removed, and its limits
   can't be changed. For a quota that changes, count what's free and propose changes to that.
+- Adding a key again fails with `:already_added`, even if the count is outside the limits too.
 - If a proposal lists a key more than once, only the total has to fit. An empty proposal is
   accepted, and so is a total of 0, whose key doesn't make it matter to others.
 - Only open proposals count toward an answer. A withdrawal that needs a waiting addition is

@@ -67,25 +67,41 @@ settlement) on those keys. So a queue for one key takes quadratic time to drain:
 10,000 proposals. A million proposals over 100,000 keys took four seconds.
 
 ## What's proved
-- Every count is within its limits, and would be after any mix of confirmations and cancellations.
-  Its lowest is the count with just the open withdrawals confirmed, and its highest with just the
-  additions.
-- A proposal is accepted exactly when each key's total fits at both the lowest and the highest
-  count, and is then held in all of its keys. It's impossible exactly when some key's total fits
-  nowhere between them. Unless it's accepted, it holds nothing.
-- Whatever is done meanwhile, confirming an accepted proposal succeeds without a panic, and changes
-  each count by just what was proposed. It can't be confirmed again, or after it's canceled. No
-  other call changes a count, and a call that fails changes nothing.
-- Waiting proposals are admitted or refused by the same rule, and never ahead of an earlier one that
-  could be decided. None is left waiting once it can be decided. Each that's decided is reported
-  once, in arrival order.
-- An undecided proposal names just the open ones that change a key on which it's in doubt, and there
-  is always at least one. Settling a proposal that `waiting_on` doesn't name leaves it waiting.
-- A call that fails gives the right reason, and `UnknownKey` has the position of the first key that
-  hasn't been added.
-- Every call ends, and none panics, except `propose` once the bag has given out all of its
-  2^63 - 2 ids. That's the one call of `panic` that `stet add` reports.
+These hold for every bag, whatever calls led to it. The claims are in escrow.stet, and the laws
+about several calls are in proved.stet.
 
-The proofs are checked for Text keys. Other types of key use the same code, and are only tested, as
-is the order of the keys in a refusal. tests/model.tests compares the bag with a model that lists
-every outcome of the open proposals.
+- **Limits.** Whichever of a bag's open proposals are confirmed, each count ends between its lowest
+  and its highest, and so within its limits. They can be settled in any order, and no call fails.
+  Confirming just a key's withdrawals reaches its lowest, and just its additions its highest.
+- **Answers.** A proposal is accepted exactly when each key's total fits however the open proposals
+  end, and is then held in all of its keys. It's impossible exactly when some key's total fits after
+  none of those outcomes, and it's told of just those keys. Unless it's accepted, it holds nothing.
+- **Confirming.** Whatever is done meanwhile, confirming an accepted proposal succeeds, and changes
+  each count by just what was proposed. It can't be confirmed again, or after it's canceled. No
+  other call changes a count.
+- **Waiting.** `confirm` and `cancel` give each waiting proposal the answer that a new one would get
+  once the earlier ones had had their turns, with the same keys in a refusal. None is left waiting
+  once it can be decided. Each that's decided is reported once, in arrival order.
+- **Fairness.** Each key in a refusal would really leave its limits, from its count as it stands. If
+  a waiting proposal is admitted, so is every earlier one whose amount for each key is between 0 and
+  its own. A new proposal may still pass a waiting one, and nothing says that a wait will end.
+- **Who matters.** An undecided proposal names just the open ones that change a key on which it's in
+  doubt, oldest first, and there is always at least one. Settling another proposal that `waiting_on`
+  doesn't name leaves it waiting.
+- **Failures.** A call that fails changes nothing, and gives the right reason. `UnknownKey` has the
+  position of the first key that hasn't been added.
+- **Panics.** Every call ends, and none panics, except `propose` once the bag has given out all of
+  its 2^63 - 2 ids. That's checked at run time, and is the one call of `panic` that `stet add`
+  reports. Running out of memory isn't covered.
+
+The proofs are checked for Text keys, and those in escrow.stet for Int keys too. Other types of key
+use the same code. A project that adds the package proves some of its inner claims again for each
+type of key that it uses, which takes 10 to 15 seconds a type the first time.
+
+## What's only tested
+- The keys in an impossible answer or a refusal come once each, in the order that they were listed.
+- The rules above hold for other types of key. tests/model.tests uses a variant, and compares the
+  bag with a model that lists every outcome of the open proposals. It adds keys along the way, and
+  tries amounts and limits up to the ends of an Int. test/importer.sh adds the package to a new
+  project, whose key is a record.
+- test/large.stet checks the answers at the two sizes above. Their times were measured by hand.
