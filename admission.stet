@@ -21,17 +21,20 @@ pub fn Decision.id(self) -> ProposalId {
   }
 }
 
-// One pass is enough. Admitting a proposal only widens the ranges of its keys, and a wider range
-// can't make an undecided proposal either safe or impossible.
+// Only the candidates need a look, and one pass is enough. Admitting a proposal only widens the
+// ranges of its keys, and a wider range can't make an undecided proposal either safe or
+// impossible.
 pub fn reconsider<K: Key + Copy + Owned>(
   edit ledger: Ledger<K>,
   edit waitlist: Waitlist<K>,
-  settled: Changes<K>,
+  candidates: [ProposalId],
 ) -> List<Decision<K>> {
+  proved require ids.is_oldest_first(candidates)
+  proved require every id in candidates { waitlist.proposals.has(id) }
   proved require every id, changes in waitlist.proposals {
     not ledger.open.has(id)
       and ledger.has_keys_of(changes)
-      and (ledger.is_in_doubt(changes) or any key, _ in settled { changes.has(key) })
+      and (ledger.is_in_doubt(changes) or candidates.has(id))
   }
 
   claim ledger.has_only_accepted_since(old ledger)
@@ -56,7 +59,6 @@ pub fn reconsider<K: Key + Copy + Owned>(
     turn_is_now(id, decisions, waitlist, ledger)
   }
 
-  candidates = waitlist.sharing_a_key(settled)
   for at, id in candidates {
     invariant ledger.has_only_accepted_since(old ledger)
     invariant every i in at..candidates.size { waitlist.proposals.has(candidates[i]) }

@@ -261,8 +261,9 @@ fn Bag.settle(edit self, id: ProposalId, outcome: Outcome) -> List<Decision<K>> 
   claim @has_kept_bystanders(old self, id)
 
   if not @is_open(id) { fail :unknown_proposal }
-  settled = @ledger.settle(id, outcome)
-  admission.reconsider(edit @ledger, edit @waitlist, settled)
+  candidates = @waitlist.competing_with(id, @ledger)
+  @ledger.settle(id, outcome)
+  admission.reconsider(edit @ledger, edit @waitlist, candidates)
 }
 
 // The claims above are written in terms of these definitions, which are never compiled.

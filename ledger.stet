@@ -196,14 +196,13 @@ pub fn Ledger.accept(edit self, id: ProposalId, take changes: Changes<K>) {
   @open[id] = changes
 }
 
-// Closes an open proposal, and returns its changes.
-pub fn Ledger.settle(edit self, id: ProposalId, outcome: Outcome) -> Changes<K> {
+// Closes an open proposal.
+pub fn Ledger.settle(edit self, id: ProposalId, outcome: Outcome) {
   proved require @open.has(id)
-  claim identical(result, (old @open)[id])
   claim not @open.has(id) and @has_other_proposals_of(old self, id)
   claim @has_same_keys(old self)
   claim every key, before in old @tallies {
-    if result.has(key) {
+    if (old @open)[id].has(key) {
       @tallies[key].is_after_settling(before, id, outcome)
     } else {
       identical(@tallies[key], before)
@@ -229,8 +228,6 @@ pub fn Ledger.settle(edit self, id: ProposalId, outcome: Outcome) -> Changes<K> 
 
     @tallies[key].settle(id, outcome)
   }
-
-  changes
 }
 
 pub spec fn Ledger.has_same_keys(self, before: Ledger<K>) -> Bool {

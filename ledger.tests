@@ -34,12 +34,12 @@ test "a proposal fits as badly as its worst key" {
 
 test "confirming changes every key" {
   var ledger = busy_ledger()
-  expect ledger.settle(order, :confirmed) == changes(-3, 2)
+  ledger.settle(order, :confirmed)
   expect ranges(ledger) == [(2, 2, 2), (7, 7, 7)] and ledger.open.is_empty()
 }
 
 test "canceling releases every key" {
   var ledger = busy_ledger()
-  expect ledger.settle(order, :canceled) == changes(-3, 2)
+  ledger.settle(order, :canceled)
   expect ranges(ledger) == [(5, 5, 5), (5, 5, 5)] and ledger.open.is_empty()
 }

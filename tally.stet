@@ -85,6 +85,11 @@ pub fn Tally.settle(edit self, id: ProposalId, outcome: Outcome) {
   }
 }
 
+// Whether an amount is more than half of what this count is sure to have room for.
+pub spec fn Tally.is_tight_for(self, amount: Amount) -> Bool {
+  @lowest + 2 * amount < @limits.min or @limits.max < @highest + 2 * amount
+}
+
 pub spec fn Tally.is_widening_of(self, before: Tally) -> Bool {
   @count == before.count
     and @limits == before.limits

@@ -2,7 +2,7 @@
 // look at those that share a key with it.
 
 import ./ids { ProposalId }
-import ./ledger { Changes }
+import ./ledger { Changes, Ledger }
 import ./tally { Amount }
 
 must not panic
@@ -77,14 +77,23 @@ pub fn Waitlist.remove(edit self, id: ProposalId) -> Changes<K> {
   changes
 }
 
-// Returns the proposals that name any key of these changes, oldest first.
-pub fn Waitlist.sharing_a_key(self, changes: Changes<K>) -> List<ProposalId> {
-  claim every id: ProposalId {
-    result.has(id) == (@proposals.has(id) and any key, _ in changes { @proposals[id].has(key) })
+// Returns the proposals that may be decided when this open one is settled, oldest first.
+pub fn Waitlist.competing_with(self, open: ProposalId, ledger: Ledger<K>) -> List<ProposalId> {
+  proved require ledger.open.has(open)
+  claim every id, waiting in @proposals {
+    if ledger.is_decider(open, waiting) { result.has(id) }
+  }
+
+  // Sharing a key that has plenty to spare isn't a reason to judge a proposal again.
+  claim every id in result {
+    @proposals.has(id) and any key, held in ledger.open[open] {
+      held != 0 and ledger.tallies[key].is_tight_for(@amount(id, key))
+    }
   }
 
   claim ids.is_oldest_first(result)
 
+  changes = ledger.open[open]
   var found = List<ProposalId>()
   for key, _ in changes {
     invariant every id: ProposalId {

@@ -1,3 +1,5 @@
+import ./tally { Limits, Tally }
+
 fn id(number: Int) -> ProposalId { ProposalId { number } }
 
 fn naming(keys: [Str]) -> Changes<Text> { Map.of(keys, key => (copy key, i128(1))) }
@@ -10,17 +12,28 @@ fn three_waiting() -> Waitlist<Text> {
   waitlist
 }
 
+// Returns those that compete with an open proposal which takes all the room in these keys.
+fn competing_for(waitlist: Waitlist<Text>, keys: [Str]) -> List<ProposalId> {
+  var ledger = Ledger<Text>.new()
+  for key in ["nuts", "bolts", "pins", "nails"] {
+    ledger.add_key(key, Tally.of(0, Limits { max: 1 }) else panic("0 is within the limits"))
+  }
+
+  ledger.accept(id(9), naming(keys))
+  waitlist.competing_with(id(9), ledger)
+}
+
 test "proposals are found by any of their keys, once each" {
   waitlist = three_waiting()
-  expect waitlist.sharing_a_key(naming(["pins", "bolts"])) == [id(2), id(3)]
-  expect waitlist.sharing_a_key(naming(["pins", "nuts"])) == [id(1), id(2), id(3)]
-  expect waitlist.sharing_a_key(naming(["nails"])).is_empty()
+  expect competing_for(waitlist, ["pins", "bolts"]) == [id(2), id(3)]
+  expect competing_for(waitlist, ["pins", "nuts"]) == [id(1), id(2), id(3)]
+  expect competing_for(waitlist, ["nails"]).is_empty()
 }
 
 test "removing a proposal keeps the others in order" {
   var waitlist = three_waiting()
   expect waitlist.remove(id(1)) == naming(["nuts"])
-  expect waitlist.sharing_a_key(naming(["nuts"])) == [id(2), id(3)]
+  expect competing_for(waitlist, ["nuts"]) == [id(2), id(3)]
 }
 
 test "an emptied list keeps nothing" {
