@@ -61,10 +61,18 @@ demo/main.stet is a longer example, which `stet run demo/main.stet` runs.
 An admitted proposal is open like any other, so it still has to be confirmed or canceled. A waiting
 proposal doesn't hold up later ones that are safe. NOTES.md has the finer rules.
 
-A bag is a plain value in memory, with no clock or lock. A call takes time in proportion to the keys
-that it names, and to the proposals that are open (for an undecided answer) or waiting (for a
-settlement) on those keys. So a queue for one key takes quadratic time to drain: about a second for
-10,000 proposals. A million proposals over 100,000 keys took four seconds.
+A bag is a plain value in memory, with no clock or lock.
+
+## Speed
+A call takes time for each key of its proposal. A million proposals over 100,000 keys took four
+seconds. Waiting costs more, in two ways:
+
+- An undecided answer goes through the proposals that are open on the keys where it's in doubt.
+- A settlement judges again, on all of their keys, the waiting proposals that ask for over half of
+  the sure room in a key that it changes. Sharing a key that has plenty to spare costs nothing.
+
+So a queue for one key takes quadratic time to drain: under a second for 10,000 proposals, and 12
+seconds for 40,000. One proposal that waits on that many keys, settled one by one, takes as long.
 
 ## What's proved
 These hold for every bag, whatever calls led to it. The claims are in escrow.stet, and the laws
@@ -104,4 +112,6 @@ type of key that it uses, which takes 10 to 15 seconds a type the first time.
   bag with a model that lists every outcome of the open proposals. It adds keys along the way, and
   tries amounts and limits up to the ends of an Int. test/importer.sh adds the package to a new
   project, whose key is a record.
-- test/large.stet checks the answers at the two sizes above. Their times were measured by hand.
+- test/large.stet checks the answers for a million proposals, and for a queue of 10,000. The times
+  above were measured by hand.
+- test/bystanders.stet checks that settling stays quick while 200,000 proposals wait on other keys.

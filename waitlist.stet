@@ -1,29 +1,58 @@
-// The proposals that are undecided, with an index by key, so that settling a proposal only has to
-// look at those that share a key with it.
+// The proposals that are undecided, with an index by key and by size, so that settling a proposal
+// only has to look at those that are short of room in one of its keys.
 
 import ./ids { ProposalId }
 import ./ledger { Changes, Ledger }
-import ./tally { Amount }
+import ./tally { Amount, Tally }
 
 must not panic
 
+// The proposals that name one key, grouped by their rounded amounts. There are few groups, however
+// many different amounts there are.
+type Groups = Map<Amount, Set<ProposalId>>
+
 pub type Waitlist<K: Key + Copy + Owned> {
   pub readonly proposals: Map<ProposalId, Changes<K>>,
-  by_key: Map<K, Set<ProposalId>>,
+  by_key: Map<K, Groups>,
 }
   claim every id, changes in @proposals {
-    every key, _ in changes { is_listed(@by_key, key, id) }
+    every key, amount in changes { is_listed(@by_key, key, rounded(amount), id) }
   }
-  claim every key, listed in @by_key {
-    not listed.is_empty() and every id in listed { @proposals.has(id) and @proposals[id].has(key) }
+  claim every key, groups in @by_key {
+    every size, group in groups {
+      every id in group {
+        @proposals.has(id) and @proposals[id].has(key) and rounded(@proposals[id][key]) == size
+      }
+    }
+  }
+  claim has_no_empty_entries(@by_key)
+
+// Rounds away from 0 to a power of two, if an Amount can hold it. So if the result fits a key, the
+// amount does too.
+fn rounded(amount: Amount) -> Amount {
+  claim 0 <= amount <= result <= 2 * amount or 2 * amount <= result <= amount <= 0
+
+  for bit in 0..127 {
+    size = i128(1) << bit
+    if -size <= amount <= size { return size * amount.sign() }
   }
 
+  amount
+}
+
 spec fn is_listed<K: Key + Copy + Owned>(
-  by_key: Map<K, Set<ProposalId>>,
+  by_key: Map<K, Groups>,
   key: K,
+  size: Amount,
   id: ProposalId,
 ) -> Bool {
-  by_key.has(key) and by_key[key].has(id)
+  by_key.has(key) and by_key[key].has(size) and by_key[key][size].has(id)
+}
+
+spec fn has_no_empty_entries<K: Key + Copy + Owned>(by_key: Map<K, Groups>) -> Bool {
+  every _, groups in by_key {
+    not groups.is_empty() and every _, group in groups { not group.is_empty() }
+  }
 }
 
 pub fn Waitlist.new() -> Waitlist<K> {
@@ -36,17 +65,22 @@ pub fn Waitlist.add(edit self, id: ProposalId, take changes: Changes<K>) {
   proved require not @proposals.has(id)
   claim identical(@proposals.get(id), some(old changes)) and @has_other_proposals_of(old self, id)
 
-  for key, _ in changes {
-    invariant every _, listed in @by_key { not listed.is_empty() }
+  for key, amount in changes {
+    invariant has_no_empty_entries(@by_key)
     invariant every each: K {
-      every other: ProposalId {
-        is_listed(@by_key, each, other)
-          == (is_listed(old @by_key, each, other)
-            or (other == id and changes.has(each) and not _rest.has(each)))
+      every size: Amount {
+        every other: ProposalId {
+          is_listed(@by_key, each, size, other)
+            == (is_listed(old @by_key, each, size, other)
+              or (other == id
+                and changes.has(each)
+                and not _rest.has(each)
+                and size == rounded(changes[each])))
+        }
       }
     }
 
-    @by_key.get_or_insert(key, Set()).add(id)
+    @by_key.get_or_insert(key, Map()).get_or_insert(rounded(amount), Set()).add(id)
   }
 
   @proposals[id] = changes
@@ -59,22 +93,49 @@ pub fn Waitlist.remove(edit self, id: ProposalId) -> Changes<K> {
   claim not @proposals.has(id) and @has_other_proposals_of(old self, id)
 
   changes = @proposals.swap_remove(id) else never
-  for key, _ in changes {
-    invariant every _, listed in @by_key { not listed.is_empty() }
+  for key, amount in changes {
+    invariant has_no_empty_entries(@by_key)
     invariant every each: K {
-      every other: ProposalId {
-        is_listed(@by_key, each, other)
-          == (is_listed(old @by_key, each, other)
-            and not (other == id and changes.has(each) and not _rest.has(each)))
+      every size: Amount {
+        every other: ProposalId {
+          is_listed(@by_key, each, size, other)
+            == (is_listed(old @by_key, each, size, other)
+              and not (other == id
+                and changes.has(each)
+                and not _rest.has(each)
+                and size == rounded(changes[each])))
+        }
       }
     }
 
-    prove is_listed(@by_key, key, id)
-    @by_key[key].swap_remove(id)
-    if @by_key[key].is_empty() { @by_key.swap_remove(key) }
+    unlist(edit @by_key, key, rounded(amount), id)
   }
 
   changes
+}
+
+fn unlist<K: Key + Copy + Owned>(
+  edit by_key: Map<K, Groups>,
+  key: K,
+  size: Amount,
+  id: ProposalId,
+) {
+  proved require is_listed(by_key, key, size, id) and has_no_empty_entries(by_key)
+  claim has_no_empty_entries(by_key)
+  claim every each: K {
+    every other_size: Amount {
+      every other: ProposalId {
+        is_listed(by_key, each, other_size, other)
+          == (is_listed(old by_key, each, other_size, other)
+            and (each, other_size, other) != (key, size, id))
+      }
+    }
+  }
+
+  edit groups = by_key[key]
+  groups[size].swap_remove(id)
+  if groups[size].is_empty() { groups.swap_remove(size) }
+  if groups.is_empty() { by_key.swap_remove(key) }
 }
 
 // Returns the proposals that may be decided when this open one is settled, oldest first.
@@ -95,16 +156,40 @@ pub fn Waitlist.competing_with(self, open: ProposalId, ledger: Ledger<K>) -> Lis
 
   changes = ledger.open[open]
   var found = List<ProposalId>()
-  for key, _ in changes {
+  for key, held in changes {
     invariant every id: ProposalId {
-      found.has(id)
-        == any each, _ in changes { not _rest.has(each) and is_listed(@by_key, each, id) }
+      found.has(id) == any each, change in changes {
+        not _rest.has(each) and change != 0 and @is_short(id, each, ledger.tallies[each])
+      }
     }
 
-    if @by_key.get(key) is some(listed) { found.append(listed.keys()) }
+    if held != 0 { found.append(@short_of(key, ledger.tallies[key])) }
   }
 
   ids.oldest_first(found)
+}
+
+// Returns the proposals whose rounded amounts might not fit a key.
+fn Waitlist.short_of(self, key: K, tally: Tally) -> List<ProposalId> {
+  claim every id: ProposalId { result.has(id) == @is_short(id, key, tally) }
+
+  var found = List<ProposalId>()
+  groups = @by_key.get(key) else return found
+  for size, group in groups {
+    invariant every id: ProposalId {
+      found.has(id) == (@is_short(id, key, tally) and not _rest.has(rounded(@amount(id, key))))
+    }
+
+    if tally.fit(size) != :certain { found.append(group.keys()) }
+  }
+
+  found
+}
+
+spec fn Waitlist.is_short(self, id: ProposalId, key: K, tally: Tally) -> Bool {
+  @proposals.has(id)
+    and @proposals[id].has(key)
+    and tally.fit(rounded(@proposals[id][key])) != :certain
 }
 
 // What a waiting proposal would add to a key.

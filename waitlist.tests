@@ -1,4 +1,4 @@
-import ./tally { Limits, Tally }
+import ./tally { Limits }
 
 fn id(number: Int) -> ProposalId { ProposalId { number } }
 
@@ -28,6 +28,11 @@ test "proposals are found by any of their keys, once each" {
   expect competing_for(waitlist, ["pins", "bolts"]) == [id(2), id(3)]
   expect competing_for(waitlist, ["pins", "nuts"]) == [id(1), id(2), id(3)]
   expect competing_for(waitlist, ["nails"]).is_empty()
+}
+
+test "amounts are grouped by the next power of two, on their own side of 0" {
+  amounts: List<Amount> = [0, 1, 2, 3, 4, 5, -1, -3, -4, -5, (1 << 64) - 1]
+  expect amounts.map(amount => rounded(amount)) == [0, 1, 2, 4, 4, 8, -1, -4, -4, -8, 1 << 64]
 }
 
 test "removing a proposal keeps the others in order" {
