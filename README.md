@@ -59,7 +59,9 @@ demo/main.stet is a longer example, which `stet run demo/main.stet` runs.
 | `:impossible(keys)` | Each of these keys would leave its limits however the open proposals end. Nothing is kept. |
 
 An admitted proposal is open like any other, so it still has to be confirmed or canceled. A waiting
-proposal doesn't hold up later ones that are safe. NOTES.md has the finer rules.
+proposal doesn't hold up later ones that are safe. Those can make it depend on proposals that its
+answer didn't name, so read the decisions from every `confirm` and `cancel`. Use an id only with the
+bag that gave it out. NOTES.md has the finer rules.
 
 A bag is a plain value in memory, with no clock or lock.
 
@@ -91,8 +93,9 @@ about several calls are in proved.stet.
   once the earlier ones had had their turns, with the same keys in a refusal. None is left waiting
   once it can be decided. Each that's decided is reported once, in arrival order.
 - **Fairness.** Each key in a refusal would really leave its limits, from its count as it stands. If
-  a waiting proposal is admitted, so is every earlier one whose amount for each key is between 0 and
-  its own. A new proposal may still pass a waiting one, and nothing says that a wait will end.
+  a call admits a waiting proposal, it admits every earlier waiting one whose amount for each key is
+  between 0 and its own. A new proposal may still pass a waiting one, and nothing says that a wait
+  will end.
 - **Who matters.** An undecided proposal names just the open ones that change a key on which it's in
   doubt, oldest first, and there is always at least one. Settling another proposal that `waiting_on`
   doesn't name leaves it waiting.

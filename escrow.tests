@@ -219,6 +219,37 @@ test "an addition that's only waiting doesn't make a withdrawal possible" {
   expect bag.cancel(sale) == [:refused(withdrawal, ["bolts"]), :admitted(addition)]
 }
 
+test "an open proposal that wasn't named can come to matter, and waiting_on then names it" {
+  var bag = hardware()
+  nuts = bag.accepted([("nuts", -5)])
+  bolts = bag.accepted([("bolts", -2)])
+  both = bag.waiting([("nuts", -1), ("bolts", -3)])
+  expect bag.waiting_on(both) == [nuts]
+  _ = bag.confirm(bag.accepted([("bolts", -1)]))
+  expect bag.waiting_on(both) == [nuts, bolts]
+  expect bag.confirm(bolts) == [:refused(both, ["bolts"])]
+}
+
+test "a proposal is named even if it's too small to tip the answer" {
+  var bag = hardware()
+  large = bag.accepted([("nuts", -4)])
+  small = bag.accepted([("nuts", -1)])
+  expect bag.deciders([("nuts", -3)]) == [large, small]
+}
+
+test "later proposals can keep a waiting one waiting, and then take what it needed" {
+  var bag = hardware()
+  var cart = bag.accepted([("nuts", -1)])
+  all = bag.waiting([("nuts", -5)])
+  for _ in 0..100 {
+    next = bag.accepted([("nuts", -1)])
+    expect bag.cancel(cart).is_empty()
+    cart = next
+  }
+
+  expect bag.confirm(cart) == [:refused(all, ["nuts"])]
+}
+
 fn take_one_from_each(edit parts: Bag<Text>, edit seats: Bag<Int>) {
   _ = parts.propose([("nuts", -1)])
   _ = seats.propose([(7, -1)])
