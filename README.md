@@ -105,9 +105,11 @@ about several calls are in proved.stet.
   its 2^63 - 2 ids. That's checked at run time, and is the one call of `panic` that `stet add`
   reports. Running out of memory isn't covered.
 
-The proofs are checked for Text keys, and those in escrow.stet for Int keys too. Other types of key
-use the same code. A project that adds the package proves some of its inner claims again for each
-type of key that it uses, which takes 10 to 15 seconds a type the first time.
+The claims on the calls are checked for Text and Int keys, and the laws in proved.stet for Text. The
+three lemmas in escrow.stet that relate the lowest and highest counts to every mix of outcomes are
+checked for Int. Other types of key use the same code. A project that adds the package proves some
+of its inner claims again for each type of key that it uses, which takes 10 to 15 seconds a type the
+first time.
 
 ## What's only tested
 - The keys in an impossible answer or a refusal come once each, in the order that they were listed.
