@@ -1,5 +1,5 @@
 #!/bin/sh
-# A project that adds the package proves some of its claims again, for its own type of key. This
+# A project that adds the package proves some of its claims again, for its own types of key. This
 # checks that those proofs pass, and that the project is only told of the panic for the last id.
 set -eu
 
@@ -15,19 +15,23 @@ echo "$report"
 echo "$report" | grep -qF 'has 1 call of `panic`.'
 
 cat > src/main.stet <<'STET'
-import local/escrow { Bag }
+import local/escrow { Bag, ProposalId }
 
 data Seat { row: Int, name: Text }
 
+fn is_passed_on<K: Key + Copy + Owned>(key: K) -> Bool {
+  var bag = Bag<K>.new()
+  bag.add_key(key, 1)
+  :accepted(ann) = bag.propose([(key, -1)]) else return false
+  :undecided(bob, _) = bag.propose([(key, -1)]) else return false
+  bag.cancel(ann) == [:admitted(bob)] and bag.confirm(bob).is_empty()
+}
+
 fn main() {
-  seat = Seat { row: 7, name: "aisle" }
-  var seats = Bag<Seat>.new()
-  seats.add_key(seat, 1)
-  :accepted(ann) = seats.propose([(seat, -1)]) else return
-  :undecided(bob, _) = seats.propose([(seat, -1)]) else return
-  Console.print("{seats.cancel(ann) == [:admitted(bob)] and seats.confirm(bob).is_empty()}")
+  Console.print("{is_passed_on(Seat { row: 7, name: "aisle" })}")
+  Console.print("{is_passed_on(Moment.from_ms(0))} {is_passed_on(ProposalId { number: 1 })}")
 }
 STET
 
 stet prove
-test "$(stet run)" = true
+test "$(echo $(stet run))" = "true true true"
