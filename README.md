@@ -116,7 +116,8 @@ first time.
 - The rules above hold for other types of key. tests/model.tests uses a variant, and compares the
   bag with a model that lists every outcome of the open proposals. It adds keys along the way, and
   tries amounts and limits up to the ends of an Int. test/importer.sh adds the package to a new
-  project, whose key is a record. tests/keys.tests tries optionals, tuples, lists and decimals.
+  project, and proves it there for three more types. tests/keys.tests tries optionals, tuples, lists
+  and decimals.
 - test/large.stet checks the answers for a million proposals, and for a queue of 10,000. The times
   above were measured by hand.
 - test/bystanders.stet checks that settling stays quick while 200,000 proposals wait on other keys.

@@ -15,13 +15,12 @@ pub type Waitlist<K: Key + Copy + Owned> {
   pub readonly proposals: Map<ProposalId, Changes<K>>,
   by_key: Map<K, Groups>,
 }
-  claim every id, changes in @proposals {
-    every key, amount in changes { is_listed(@by_key, key, rounded(amount), id) }
-  }
-  claim every key, groups in @by_key {
-    every size, group in groups {
-      every id in group {
-        @proposals.has(id) and @proposals[id].has(key) and rounded(@proposals[id][key]) == size
+  // A proposal is listed under each of its keys, by its rounded amount, and nowhere else.
+  claim every key: K {
+    every size: Amount {
+      every id: ProposalId {
+        is_listed(@by_key, key, size, id)
+          == (@proposals.has(id) and has_size(@proposals[id], key, size))
       }
     }
   }
@@ -49,6 +48,10 @@ spec fn is_listed<K: Key + Copy + Owned>(
   by_key.has(key) and by_key[key].has(size) and by_key[key][size].has(id)
 }
 
+spec fn has_size<K: Key + Copy + Owned>(changes: Changes<K>, key: K, size: Amount) -> Bool {
+  changes.has(key) and rounded(changes[key]) == size
+}
+
 spec fn has_no_empty_entries<K: Key + Copy + Owned>(by_key: Map<K, Groups>) -> Bool {
   every _, groups in by_key {
     not groups.is_empty() and every _, group in groups { not group.is_empty() }
@@ -72,10 +75,7 @@ pub fn Waitlist.add(edit self, id: ProposalId, take changes: Changes<K>) {
         every other: ProposalId {
           is_listed(@by_key, each, size, other)
             == (is_listed(old @by_key, each, size, other)
-              or (other == id
-                and changes.has(each)
-                and not _rest.has(each)
-                and size == rounded(changes[each])))
+              or (other == id and has_size(changes, each, size) and not _rest.has(each)))
         }
       }
     }
@@ -100,10 +100,7 @@ pub fn Waitlist.remove(edit self, id: ProposalId) -> Changes<K> {
         every other: ProposalId {
           is_listed(@by_key, each, size, other)
             == (is_listed(old @by_key, each, size, other)
-              and not (other == id
-                and changes.has(each)
-                and not _rest.has(each)
-                and size == rounded(changes[each])))
+              and not (other == id and has_size(changes, each, size) and not _rest.has(each)))
         }
       }
     }
@@ -172,6 +169,10 @@ pub fn Waitlist.competing_with(self, open: ProposalId, ledger: Ledger<K>) -> Lis
 // Returns the proposals whose rounded amounts might not fit a key.
 fn Waitlist.short_of(self, key: K, tally: Tally) -> List<ProposalId> {
   claim every id: ProposalId { result.has(id) == @is_short(id, key, tally) }
+
+  prove every id, changes in @proposals {
+    if changes.has(key) { is_listed(@by_key, key, rounded(changes[key]), id) }
+  }
 
   var found = List<ProposalId>()
   groups = @by_key.get(key) else return found
