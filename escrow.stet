@@ -142,6 +142,24 @@ pub fn Bag.waiting_on(self, id: ProposalId) -> List<ProposalId>? {
   @ledger.deciders(try @waitlist.proposals.get(id))
 }
 
+// Returns what an open or waiting proposal has left, or none for any other id. Each key comes once,
+// in the order that its list first named them, unless its total is 0. A total may not fit an Int.
+pub fn Bag.remaining(self, id: ProposalId) -> List<(K, i128)>? {
+  claim never panics
+  claim terminates
+  claim (result is not none) == (@is_open(id) or @is_waiting(id))
+  claim if result is some(left) {
+    left.all_distinct(pair => pair.0)
+      and (every pair in left { pair.1 != 0 and pair.1 == @amount(id, pair.0) })
+      and every key: K {
+        @amount(id, key) == 0 or any pair in left { pair.0 == key }
+      }
+  }
+
+  changes = @ledger.open.get(id) else try @waitlist.proposals.get(id)
+  changes.filter_map((key, amount) => if amount != 0 { (key, amount) } else { none })
+}
+
 // Proposes to add each amount to its key, all together. A withdrawal is a negative amount. If a key
 // is listed more than once, its amounts are added up, and only the total has to fit.
 pub fn Bag.propose(edit self, amounts: [(K, Int)]) -> Answer<K> fails UnknownKey {

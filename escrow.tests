@@ -250,6 +250,25 @@ test "later proposals can keep a waiting one waiting, and then take what it need
   expect bag.confirm(cart) == [:refused(all, ["nuts"])]
 }
 
+test "a proposal reads back with each key once, in the order first named, and without zeros" {
+  var bag = hardware()
+  bag.add_key("pins", 0)
+  amounts: List<(Text, Int)> = [("bolts", 0), ("pins", 1), ("nuts", -3), ("pins", -1), ("bolts", 2)]
+  for id in [bag.accepted(amounts), bag.waiting(amounts)] {
+    expect bag.remaining(id) == some([("bolts", 2), ("nuts", -3)])
+  }
+}
+
+test "an empty proposal reads back as an empty list, and one that has ended as none" {
+  var bag = hardware()
+  empty = bag.accepted([])
+  sale = bag.accepted([("nuts", -3)])
+  late = bag.waiting([("nuts", -3)])
+  expect bag.confirm(sale) == [:refused(late, ["nuts"])]
+  expect bag.remaining(empty) == some([])
+  expect bag.remaining(each(sale, late, ProposalId { number: 9 })) is none
+}
+
 fn take_one_from_each(edit parts: Bag<Text>, edit seats: Bag<Int>) {
   _ = parts.propose([("nuts", -1)])
   _ = seats.propose([(7, -1)])

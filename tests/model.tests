@@ -34,6 +34,22 @@ fn applied(state: State, amounts: [(Part, Int)]) -> State {
   next
 }
 
+// Returns the parts in the order that they're first named.
+fn parts_of(amounts: [(Part, Int)]) -> List<Part> {
+  var parts = List<Part>()
+  for (part, _) in amounts { parts.push_unique(part) }
+  parts
+}
+
+fn total(part: Part, amounts: [(Part, Int)]) -> i128 { applied([0, 0, 0], amounts)[Int(part)] }
+
+fn Model.remaining(self, id: ProposalId) -> List<(Part, i128)>? {
+  live = @open + @waiting
+  proposal = try live.first_where(proposal => proposal.id == id)
+  totals = parts_of(proposal.amounts).map(part => (part, total(part, proposal.amounts)))
+  totals.filter(((_, left)) => left != 0)
+}
+
 fn Model.is_within_limits(self, state: State, part: Part) -> Bool {
   @limits[part].min <= state[Int(part)] <= @limits[part].max
 }
@@ -50,8 +66,7 @@ fn Model.outcomes(self) -> List<State> {
 // Returns the parts that these amounts take out of limits after some outcome, and after every one.
 fn Model.overruns(self, outcomes: [State], amounts: [(Part, Int)]) -> (List<Part>, List<Part>) {
   ends = outcomes.map(state => applied(state, amounts))
-  var parts = List<Part>()
-  for (part, _) in amounts { parts.push_unique(part) }
+  parts = parts_of(amounts)
   sometimes = parts.filter(part => ends.any(end => not @is_within_limits(end, part)))
   always = parts.filter(part => ends.all(end => not @is_within_limits(end, part)))
   (sometimes, always)
@@ -217,6 +232,7 @@ fn expect_same_state(bag: Bag<Part>, model: Model) {
     waiting = model.waiting.first_where(proposal => proposal.id == id)
     expect bag.is_open(id) == model.open.any(proposal => proposal.id == id)
     expect bag.is_waiting(id) == (waiting is not none)
+    expect bag.remaining(id) == model.remaining(id)
     expect bag.waiting_on(id) == waiting.map(proposal => model.deciders(outcomes, proposal.amounts))
   }
 }
