@@ -1,4 +1,4 @@
-// Reconsiders the waiting proposals after an open one has been settled.
+// Reconsiders the waiting proposals after an open one has been settled, in whole or in part.
 
 part proofs/admission
 

@@ -5,7 +5,7 @@ pub module
 
 import ./admission
 import ./ids
-import ./ledger { Ledger }
+import ./ledger { Changes, Ledger }
 import ./tally { Outcome, Tally }
 import ./waitlist { Waitlist }
 
@@ -37,6 +37,10 @@ pub type Decision<K: Key + Copy + Owned> = admission.Decision<K>
 // key itself would make this generic, and a caller couldn't then pass on failures from two kinds of
 // bag.
 pub data UnknownKey { position: Int }
+
+// The key at this position in a part's list has a total that isn't between 0 and what the proposal
+// has left for it.
+pub data NotHeld { position: Int }
 
 pub type AddKeyError = already_added | outside_limits
 pub type SettleError = unknown_proposal | still_waiting
@@ -191,11 +195,7 @@ pub fn Bag.propose(edit self, amounts: [(K, Int)]) -> Answer<K> fails UnknownKey
     identical(self, old self) and every key: K { keys.has(key) == @is_out_of_reach(key, amounts) }
   }
 
-  for position, (key, _) in amounts {
-    if not @ledger.tallies.has(key) { fail UnknownKey { position } }
-  }
-
-  changes = ledger.totals(amounts)
+  changes = @totals(amounts)
   match @ledger.fit(changes) {
     :certain => {
       id = @new_id()
@@ -212,6 +212,14 @@ pub fn Bag.propose(edit self, amounts: [(K, Int)]) -> Answer<K> fails UnknownKey
   }
 }
 
+fn Bag.totals(self, amounts: [(K, Int)]) -> Changes<K> fails UnknownKey {
+  for position, (key, _) in amounts {
+    if not @ledger.tallies.has(key) { fail UnknownKey { position } }
+  }
+
+  ledger.totals(amounts)
+}
+
 fn Bag.new_id(edit self) -> ProposalId {
   id = ProposalId { number: @next_number }
   @next_number = @next_number.checked_add(1) else out_of_ids(@next_number)
@@ -225,7 +233,7 @@ fn out_of_ids(next_number: Int) -> never {
   panic("the bag has given out every id")
 }
 
-// Applies an open proposal's changes to the counts. Returns a decision for each waiting proposal
+// Applies all that an open proposal has left. Returns a decision for each waiting proposal
 // that this admits or refuses, in the order that they arrived.
 pub fn Bag.confirm(edit self, id: ProposalId) -> List<Decision<K>> fails SettleError {
   claim never panics
@@ -245,6 +253,47 @@ pub fn Bag.confirm(edit self, id: ProposalId) -> List<Decision<K>> fails SettleE
 
   if @is_waiting(id) { fail :still_waiting }
   @settle(id, :confirmed)
+}
+
+// Applies some of what an open proposal has left, and keeps the rest set aside. The proposal stays
+// open, even with nothing left. Returns decisions as `confirm` does.
+pub fn Bag.confirm_part(edit self, id: ProposalId, amounts: [(K, Int)]) -> List<Decision<K>>
+    fails SettleError | UnknownKey | NotHeld {
+  claim never panics
+  claim terminates
+
+  spec first_unknown = amounts.find_where(pair => (old self).counts(pair.0) is none)
+  spec first_not_held = amounts.find_where(pair => not (old self).is_held(id, pair.0, amounts))
+  claim if (old self).is_waiting(id) {
+    fails :still_waiting
+  } else if not (old self).is_open(id) {
+    fails :unknown_proposal
+  } else if first_unknown is some(first) {
+    fails UnknownKey { position } and position == first
+  } else if first_not_held is some(first) {
+    fails NotHeld { position } and position == first
+  } else {
+    succeeds
+  }
+
+  claim if fails { identical(self, old self) }
+  claim if succeeds {
+    @has_confirmed_part(old self, id, amounts) and @has_reported(old self, id, result)
+  }
+
+  claim if succeeds { @has_wronged_nobody(old self, result) }
+  claim @has_kept_bystanders(old self, id)
+
+  if @is_waiting(id) { fail SettleError.still_waiting }
+  if not @is_open(id) { fail SettleError.unknown_proposal }
+  part = @totals(amounts)
+  for position, (key, _) in amounts {
+    if not @ledger.tallies[key].is_held(id, part[key]) { fail NotHeld { position } }
+  }
+
+  candidates = @waitlist.competing_with(part, @ledger)
+  @ledger.confirm_part(id, part)
+  admission.reconsider(edit @ledger, edit @waitlist, candidates)
 }
 
 // Drops a proposal that's open or waiting, and leaves the counts as they are. Returns decisions as
@@ -279,14 +328,14 @@ fn Bag.settle(edit self, id: ProposalId, outcome: Outcome) -> List<Decision<K>> 
   claim @has_kept_bystanders(old self, id)
 
   if not @is_open(id) { fail :unknown_proposal }
-  candidates = @waitlist.competing_with(id, @ledger)
+  candidates = @waitlist.competing_with(@ledger.open[id], @ledger)
   @ledger.settle(id, outcome)
   admission.reconsider(edit @ledger, edit @waitlist, candidates)
 }
 
 // The claims above are written in terms of these definitions, which are never compiled.
 
-// What a proposal that's open or waiting would add to a key.
+// What a proposal that's open or waiting has left to add to a key.
 pub spec fn Bag.amount(self, id: ProposalId, key: K) -> Int {
   if @waitlist.proposals.get(id) is some(changes) {
     changes.get(key) else 0
@@ -328,6 +377,11 @@ pub spec fn Bag.is_out_of_reach(self, key: K, amounts: [(K, Int)]) -> Bool {
   found.highest + total < found.limits.min or found.limits.max < found.lowest + total
 }
 
+// Whether a key's total is between 0 and what a proposal has left for it.
+pub spec fn Bag.is_held(self, id: ProposalId, key: K, amounts: [(K, Int)]) -> Bool {
+  min(@amount(id, key), 0) <= ledger.total_for(key, amounts) <= max(@amount(id, key), 0)
+}
+
 // Whether a proposal of these amounts has been given the next id, with the others left as they
 // were.
 spec fn Bag.has_added(self, before: Bag<K>, id: ProposalId, amounts: [(K, Int)]) -> Bool {
@@ -359,13 +413,33 @@ spec fn Bag.has_settled(self, before: Bag<K>, id: ProposalId, outcome: Outcome) 
       @ledger.tallies[key].count == earlier.count + change
         and @ledger.tallies[key].limits == earlier.limits
     })
-    and every other, changes in before.ledger.open {
-      other == id or identical(@ledger.open.get(other), some(changes))
-    }
+    and @has_kept_others_open(before, id)
+}
+
+// Whether each key's total has moved from what a proposal has left to the key's count, and the
+// other open proposals are as they were.
+spec fn Bag.has_confirmed_part(self, before: Bag<K>, id: ProposalId, amounts: [(K, Int)]) -> Bool {
+  @is_open(id)
+    and @next_number == before.next_number
+    and (every key: K {
+      @amount(id, key) == before.amount(id, key) - ledger.total_for(key, amounts)
+    })
+    and @ledger.has_same_keys(before.ledger)
+    and (every key, earlier in before.ledger.tallies {
+      @ledger.tallies[key].count == earlier.count + ledger.total_for(key, amounts)
+        and @ledger.tallies[key].limits == earlier.limits
+    })
+    and @has_kept_others_open(before, id)
+}
+
+spec fn Bag.has_kept_others_open(self, before: Bag<K>, id: ProposalId) -> Bool {
+  every other, changes in before.ledger.open {
+    other == id or identical(@ledger.open.get(other), some(changes))
+  }
 }
 
 // Whether the decisions report, in arrival order, just the proposals that stopped waiting when this
-// one was settled, and each waiting proposal was judged in its turn as a new one would have been.
+// one changed, and each waiting proposal was judged in its turn as a new one would have been.
 spec fn Bag.has_reported(self, before: Bag<K>, id: ProposalId, decisions: [Decision<K>]) -> Bool {
   if before.is_waiting(id) {
     return decisions.is_empty()

@@ -158,6 +158,13 @@ pub spec fn Ledger.is_decider(self, id: ProposalId, changes: Changes<K>) -> Bool
   }
 }
 
+// Whether some held amounts change a key on which the waiting changes are in doubt.
+pub spec fn Ledger.depends_on(self, waiting: Changes<K>, held: Changes<K>) -> Bool {
+  any key, amount in waiting {
+    @tallies.has(key) and @tallies[key].fit(amount) == :doubtful and (held.get(key) else 0) != 0
+  }
+}
+
 // What an open proposal would add to a key.
 pub spec fn Ledger.amount(self, id: ProposalId, key: K) -> Amount {
   changes = @open.get(id) else return 0
@@ -227,6 +234,55 @@ pub fn Ledger.settle(edit self, id: ProposalId, outcome: Outcome) {
     }
 
     @tallies[key].settle(id, outcome)
+  }
+}
+
+// Applies some of what an open proposal holds, and leaves the rest held. It only visits the part's
+// keys, however many the proposal has.
+pub fn Ledger.confirm_part(edit self, id: ProposalId, part: Changes<K>) {
+  proved require @open.has(id)
+  proved require every key, amount in part {
+    @tallies.has(key) and @tallies[key].is_held(id, amount)
+  }
+
+  claim @open.has(id) and @has_other_proposals_of(old self, id)
+  claim every key: K {
+    @amount(id, key) == (old self).amount(id, key) - (part.get(key) else 0)
+  }
+
+  claim @has_same_keys(old self)
+  claim every key, before in old @tallies {
+    if (part.get(key) else 0) != 0 {
+      @tallies[key].is_after_part(before, id, part[key])
+    } else {
+      identical(@tallies[key], before)
+    }
+  }
+
+  claim every waiting: Changes<K> {
+    if (old self).is_in_doubt(waiting) and not (old self).depends_on(waiting, part) {
+      @is_in_doubt(waiting)
+    }
+  }
+
+  edit left = @open[id]
+  for key, amount in part {
+    invariant every each: K { @tallies.has(each) == (old @tallies).has(each) }
+    invariant every each: K { left.has(each) == (old @open)[id].has(each) }
+    invariant every each, before in old @tallies {
+      if (part.get(each) else 0) != 0 and not _rest.has(each) {
+        @tallies[each].is_after_part(before, id, part[each])
+      } else {
+        identical(@tallies[each], before)
+      }
+    }
+
+    invariant every each, held in left { @tallies[each].holds.get(id) == held }
+
+    // A part may list a key that the proposal doesn't name, with a total of 0.
+    if amount == 0 { continue }
+    @tallies[key].confirm_part(id, amount)
+    left[key] -= amount
   }
 }
 

@@ -85,6 +85,22 @@ pub fn Tally.settle(edit self, id: ProposalId, outcome: Outcome) {
   }
 }
 
+// Whether an amount is between 0 and what a proposal holds.
+pub fn Tally.is_held(self, id: ProposalId, amount: Amount) -> Bool {
+  held = @holds.get(id) else 0
+  min(held, 0) <= amount <= max(held, 0)
+}
+
+pub fn Tally.confirm_part(edit self, id: ProposalId, amount: Amount) {
+  proved require @holds.has(id) and @is_held(id, amount)
+  claim @is_after_part(old self, id, amount)
+
+  prove @lowest - min(@holds[id], 0) <= @count <= @highest - max(@holds[id], 0)
+  @holds[id] -= amount
+  @count = Int(amount + @count)
+  if amount < 0 { @highest = Int(amount + @highest) } else { @lowest = Int(amount + @lowest) }
+}
+
 // Whether an amount is more than half of what this count is sure to have room for.
 pub spec fn Tally.is_tight_for(self, amount: Amount) -> Bool {
   @lowest + 2 * amount < @limits.min or @limits.max < @highest + 2 * amount
@@ -114,6 +130,17 @@ pub spec fn Tally.is_after_settling(self, before: Tally, id: ProposalId, outcome
     and @lowest == before.lowest + applied - min(amount, 0)
     and @highest == before.highest + applied - max(amount, 0)
     and not @holds.has(id)
+    and @has_other_holds_of(before, id)
+}
+
+pub spec fn Tally.is_after_part(self, before: Tally, id: ProposalId, amount: Amount) -> Bool {
+  held = before.holds.get(id) else return false
+  @count == before.count + amount
+    and @limits == before.limits
+    and @lowest == before.lowest + max(amount, 0)
+    and @highest == before.highest + min(amount, 0)
+    and @holds.has(id)
+    and @holds[id] == held - amount
     and @has_other_holds_of(before, id)
 }
 

@@ -135,23 +135,23 @@ fn unlist<K: Key + Copy + Owned>(
   if groups.is_empty() { by_key.swap_remove(key) }
 }
 
-// Returns the proposals that may be decided when this open one is settled, oldest first.
-pub fn Waitlist.competing_with(self, open: ProposalId, ledger: Ledger<K>) -> List<ProposalId> {
-  proved require ledger.open.has(open)
+// Returns the proposals that may be decided when these held amounts are confirmed or released,
+// oldest first.
+pub fn Waitlist.competing_with(self, changes: Changes<K>, ledger: Ledger<K>) -> List<ProposalId> {
+  proved require ledger.has_keys_of(changes)
   claim every id, waiting in @proposals {
-    if ledger.is_decider(open, waiting) { result.has(id) }
+    if ledger.depends_on(waiting, changes) { result.has(id) }
   }
 
   // Sharing a key that has plenty to spare isn't a reason to judge a proposal again.
   claim every id in result {
-    @proposals.has(id) and any key, held in ledger.open[open] {
+    @proposals.has(id) and any key, held in changes {
       held != 0 and ledger.tallies[key].is_tight_for(@amount(id, key))
     }
   }
 
   claim ids.is_oldest_first(result)
 
-  changes = ledger.open[open]
   var found = List<ProposalId>()
   for key, held in changes {
     invariant every id: ProposalId {

@@ -20,7 +20,7 @@ fn competing_for(waitlist: Waitlist<Text>, keys: [Str]) -> List<ProposalId> {
   }
 
   ledger.accept(id(9), naming(keys))
-  waitlist.competing_with(id(9), ledger)
+  waitlist.competing_with(naming(keys), ledger)
 }
 
 test "proposals are found by any of their keys, once each" {
