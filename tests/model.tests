@@ -1,6 +1,6 @@
 // Compares the bag with a model that lists every outcome of the open proposals, and that looks at
-// every waiting proposal after each settlement.
-import escrow { Answer, Bag, Counts, Decision, Limits, ProposalId, UnknownKey }
+// every waiting proposal after each change to an open one.
+import escrow { Answer, Bag, Counts, Decision, Limits, NotHeld, ProposalId, UnknownKey }
 import random
 
 // With few keys and narrow limits, proposals often compete.
@@ -18,7 +18,12 @@ const first_count = 3
 // room for a count that's outside any limits.
 type State = List<i128>
 
-data Proposal { id: ProposalId, amounts: List<(Part, Int)> }
+// Confirming some of a proposal adds the opposite amounts to its list, which an Int may not hold.
+data Proposal { id: ProposalId, amounts: List<(Part, i128)> }
+
+fn widened(amounts: [(Part, Int)]) -> List<(Part, i128)> {
+  amounts.map(((part, amount)) => (part, i128(amount)))
+}
 
 type Model {
   limits: Map<Part, Limits> = Map(),
@@ -28,20 +33,20 @@ type Model {
   issued: Int = 0,
 }
 
-fn applied(state: State, amounts: [(Part, Int)]) -> State {
+fn applied(state: State, amounts: [(Part, i128)]) -> State {
   var next = copy state
   for (part, amount) in amounts { next[Int(part)] += amount }
   next
 }
 
 // Returns the parts in the order that they're first named.
-fn parts_of(amounts: [(Part, Int)]) -> List<Part> {
+fn parts_of(amounts: [(Part, i128)]) -> List<Part> {
   var parts = List<Part>()
   for (part, _) in amounts { parts.push_unique(part) }
   parts
 }
 
-fn total(part: Part, amounts: [(Part, Int)]) -> i128 { applied([0, 0, 0], amounts)[Int(part)] }
+fn total(part: Part, amounts: [(Part, i128)]) -> i128 { applied([0, 0, 0], amounts)[Int(part)] }
 
 fn Model.remaining(self, id: ProposalId) -> List<(Part, i128)>? {
   live = @open + @waiting
@@ -64,7 +69,7 @@ fn Model.outcomes(self) -> List<State> {
 }
 
 // Returns the parts that these amounts take out of limits after some outcome, and after every one.
-fn Model.overruns(self, outcomes: [State], amounts: [(Part, Int)]) -> (List<Part>, List<Part>) {
+fn Model.overruns(self, outcomes: [State], amounts: [(Part, i128)]) -> (List<Part>, List<Part>) {
   ends = outcomes.map(state => applied(state, amounts))
   parts = parts_of(amounts)
   sometimes = parts.filter(part => ends.any(end => not @is_within_limits(end, part)))
@@ -72,7 +77,7 @@ fn Model.overruns(self, outcomes: [State], amounts: [(Part, Int)]) -> (List<Part
   (sometimes, always)
 }
 
-fn Model.deciders(self, outcomes: [State], amounts: [(Part, Int)]) -> List<ProposalId> {
+fn Model.deciders(self, outcomes: [State], amounts: [(Part, i128)]) -> List<ProposalId> {
   (parts, _) = @overruns(outcomes, amounts)
   changing = @open.filter(proposal => {
     parts.any(part => applied(@state, proposal.amounts)[Int(part)] != @state[Int(part)])
@@ -81,7 +86,7 @@ fn Model.deciders(self, outcomes: [State], amounts: [(Part, Int)]) -> List<Propo
   changing.map(proposal => proposal.id).sorted_by(id => id.number)
 }
 
-fn Model.propose(edit self, amounts: [(Part, Int)]) -> Answer<Part> {
+fn Model.propose(edit self, amounts: [(Part, i128)]) -> Answer<Part> {
   outcomes = @outcomes()
   (sometimes, always) = @overruns(outcomes, amounts)
   if not always.is_empty() { return :impossible(always) }
@@ -101,7 +106,21 @@ fn Model.settle(edit self, proposal: Proposal, is_confirmed: Bool) -> List<Decis
   if is_confirmed { @state = applied(@state, proposal.amounts) }
   @open.retain(other => other.id != proposal.id)
   @waiting.retain(other => other.id != proposal.id)
+  @reconsider()
+}
 
+fn Model.confirm_part(edit self, id: ProposalId, amounts: [(Part, i128)]) -> List<Decision<Part>> {
+  @state = applied(@state, amounts)
+  for edit proposal in @open {
+    if proposal.id == id {
+      proposal.amounts += amounts.map(((part, amount)) => (part, -amount))
+    }
+  }
+
+  @reconsider()
+}
+
+fn Model.reconsider(edit self) -> List<Decision<Part>> {
   var decisions = List<Decision<Part>>()
   while @decide_oldest() is some(decision) { decisions.push(decision) }
   decisions
@@ -124,6 +143,28 @@ fn Model.decide_oldest(edit self) -> Decision<Part>? {
 }
 
 type Amount = Int where -4 <= it <= 4
+type Quarters = Int where 0 <= it <= 4
+
+// Returns a share of what a proposal has left. Each total is listed in thirds, which fit an Int.
+fn Proposal.share(self, quarters: Quarters) -> List<(Part, Int)> {
+  var amounts = List<(Part, Int)>()
+  for part in parts_of(@amounts) {
+    share = total(part, @amounts) * quarters / 4
+    for piece in [share / 3, share / 3, share - share / 3 * 2] { amounts.push((part, Int(piece))) }
+  }
+
+  amounts
+}
+
+// A list that's made up is seldom held, so some are worked out from the proposal that they're for.
+type Request = listed(List<(Part, Int)>) | share(Quarters)
+
+fn Request.amounts_for(self, proposal: Proposal) -> List<(Part, Int)> {
+  match self {
+    :listed(amounts) => amounts
+    :share(quarters) => proposal.share(quarters)
+  }
+}
 
 // A step's number picks one of the proposals that are open or waiting.
 type Step =
@@ -132,10 +173,17 @@ type Step =
   | propose_many(List<(Part, Amount)>)
   | confirm(u8)
   | cancel(u8)
+  | confirm_part(u8, List<(Part, Amount)>)
+  | confirm_share(u8, Quarters)
   | add_key(Part, Amount, Amount, Amount)  // Its min, its count and its max.
 
 // Unlike a step, a call may have any Int in it.
-type Call = add_key(Part, Int, Limits) | propose(List<(Part, Int)>) | confirm(u8) | cancel(u8)
+type Call =
+  | add_key(Part, Int, Limits)
+  | propose(List<(Part, Int)>)
+  | confirm(u8)
+  | cancel(u8)
+  | confirm_part(u8, Request)
 
 fn Step.call(self) -> Call {
   match self {
@@ -144,29 +192,38 @@ fn Step.call(self) -> Call {
     :propose_many(all) => :propose(all.map(((a, m)) => (a, Int(m))))
     :confirm(pick) => :confirm(pick)
     :cancel(pick) => :cancel(pick)
+    :confirm_part(pick, all) => :confirm_part(pick, :listed(all.map(((a, m)) => (a, Int(m)))))
+    :confirm_share(pick, quarters) => :confirm_part(pick, :share(quarters))
     :add_key(part, low, count, high) => :add_key(part, count, Limits { min: low, max: high })
   }
 }
 
+fn narrow_keys(parts: [Part]) -> List<Call> {
+  parts.map(part => Call.add_key(part, first_count, limits_of(part)))
+}
+
 fn compare(first_parts: [Part], steps: [Step]) -> List<Decision<Part>> {
-  setup = first_parts.map(part => Call.add_key(part, first_count, limits_of(part)))
-  compare_calls(setup + steps.map(step => step.call()))
+  compare_calls(narrow_keys(first_parts) + steps.map(step => step.call()))
 }
 
 // Makes each call of the bag and of the model, and returns all the decisions that were made.
 fn compare_calls(calls: [Call]) -> List<Decision<Part>> {
   var bag = Bag<Part>.new(), model = Model {}, decisions = List<Decision<Part>>()
-  for call in calls {
-    match call {
-      :add_key(part, count, limits) => add_key(edit bag, edit model, part, count, limits)
-      :propose(amounts) => propose(edit bag, edit model, amounts)
-      :confirm(pick) => decisions.append(settle(edit bag, edit model, pick, true))
-      :cancel(pick) => decisions.append(settle(edit bag, edit model, pick, false))
-    }
+  for call in calls { decisions.append(compare_call(edit bag, edit model, call)) }
+  decisions
+}
 
-    expect_same_state(bag, model)
+fn compare_call(edit bag: Bag<Part>, edit model: Model, call: Call) -> List<Decision<Part>> {
+  var decisions = List<Decision<Part>>()
+  match call {
+    :add_key(part, count, limits) => add_key(edit bag, edit model, part, count, limits)
+    :propose(amounts) => propose(edit bag, edit model, amounts)
+    :confirm(pick) => decisions = settle(edit bag, edit model, pick, true)
+    :cancel(pick) => decisions = settle(edit bag, edit model, pick, false)
+    :confirm_part(pick, request) => decisions = confirm_part(edit bag, edit model, pick, request)
   }
 
+  expect_same_state(bag, model)
   decisions
 }
 
@@ -182,11 +239,20 @@ fn add_key(edit bag: Bag<Part>, edit model: Model, part: Part, count: Int, limit
   }
 }
 
+fn Model.first_unknown(self, amounts: [(Part, Int)]) -> Int? {
+  amounts.find_where(((part, _)) => not @limits.has(part))
+}
+
+fn Model.pick(self, pick: u8) -> Proposal? {
+  live = @open + @waiting
+  if live.is_empty() { none } else { live[Int(pick) % live.size] }
+}
+
 fn propose(edit bag: Bag<Part>, edit model: Model, amounts: [(Part, Int)]) {
-  if amounts.find_where(((part, _)) => not model.limits.has(part)) is some(first) {
+  if model.first_unknown(amounts) is some(first) {
     expect bag.propose(amounts) fails UnknownKey { position } and position == first
   } else {
-    expect bag.propose(amounts) == model.propose(amounts)
+    expect bag.propose(amounts) == model.propose(widened(amounts))
   }
 }
 
@@ -196,9 +262,7 @@ fn settle(
   pick: u8,
   is_confirmed: Bool,
 ) -> List<Decision<Part>> {
-  live = model.open + model.waiting
-  if live.is_empty() { return [] }
-  proposal = live[Int(pick) % live.size]
+  proposal = model.pick(pick) else return []
   if is_confirmed and model.waiting.has(proposal) {
     expect bag.confirm(proposal.id) fails :still_waiting
     return []
@@ -208,7 +272,37 @@ fn settle(
   expect decisions == model.settle(proposal, is_confirmed)
   expect bag.confirm(proposal.id) fails :unknown_proposal
   expect bag.cancel(proposal.id) fails :unknown_proposal
+  expect bag.confirm_part(proposal.id, []) fails :unknown_proposal
   decisions
+}
+
+fn confirm_part(
+  edit bag: Bag<Part>,
+  edit model: Model,
+  pick: u8,
+  request: Request,
+) -> List<Decision<Part>> {
+  proposal = model.pick(pick) else return []
+  amounts = request.amounts_for(proposal)
+  first_not_held = amounts.find_where(((part, _)) => {
+    (asked, left) = (total(part, widened(amounts)), total(part, proposal.amounts))
+    not (0 <= asked <= left or left <= asked <= 0)
+  })
+
+  if model.waiting.has(proposal) {
+    expect bag.confirm_part(proposal.id, amounts) fails :still_waiting
+  } else if model.first_unknown(amounts) is some(first) {
+    expect bag.confirm_part(proposal.id, amounts) fails UnknownKey { position }
+      and position == first
+  } else if first_not_held is some(first) {
+    expect bag.confirm_part(proposal.id, amounts) fails NotHeld { position } and position == first
+  } else {
+    decisions = bag.confirm_part(proposal.id, amounts)
+    expect decisions == model.confirm_part(proposal.id, widened(amounts))
+    return decisions
+  }
+
+  []
 }
 
 fn expect_same_state(bag: Bag<Part>, model: Model) {
@@ -322,4 +416,37 @@ fn wide_call(edit rng: random.Rng) -> Call {
     5..=6 => :confirm(u8(rng.below(256)))
     else => :cancel(u8(rng.below(256)))
   }
+}
+
+// Makes long runs of calls, with small amounts and with wide ones, and edits some proposal after
+// each call. Returns the decisions that the edits made.
+fn decisions_of_edits(edit_of: fn(u8, Request) -> Call) -> List<Decision<Part>> {
+  var decisions = List<Decision<Part>>()
+  for seed in 0..40 {
+    var rng = random.new(seed), bag = Bag<Part>.new(), model = Model {}
+    is_wide = seed % 2 == 0
+    keys = if is_wide { wide_keys() } else { narrow_keys(Part.all) }
+    for call in keys { _ = compare_call(edit bag, edit model, call) }
+    for _ in 0..80 {
+      _ = compare_call(edit bag, edit model, random_call(edit rng, is_wide))
+      request: Request = match random_call(edit rng, is_wide) {
+        :propose(amounts) => :listed(amounts)
+        else => :share(Quarters(rng.below(5)))
+      }
+
+      decisions.append(compare_call(edit bag, edit model, edit_of(u8(rng.below(256)), request)))
+    }
+  }
+
+  decisions
+}
+
+fn random_call(edit rng: random.Rng, is_wide: Bool) -> Call {
+  if is_wide { wide_call(edit rng) } else { random_step(edit rng).call() }
+}
+
+test "the bag agrees with the model over long runs in which parts admit and refuse many" {
+  decisions = decisions_of_edits((pick, request) => :confirm_part(pick, request))
+  expect decisions.count(decision => decision is :admitted(_)) >= 20
+  expect decisions.count(decision => decision is :refused(_, _)) >= 20
 }
