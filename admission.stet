@@ -170,7 +170,7 @@ fn decide<K: Key + Copy + Owned>(
         keys.has(key)
           == (changes.has(key) and (old ledger).tallies[key].fit(changes[key]) == :hopeless)
       })
-      and (old ledger).has_fit(changes, :hopeless)
+      and (old ledger).has_fit(changes, :hopeless, none)
       and not ledger.open.has(id)
       and not waitlist.proposals.has(id)
   }

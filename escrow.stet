@@ -139,7 +139,7 @@ pub fn Bag.waiting_on(self, id: ProposalId) -> List<ProposalId>? {
   claim (result is not none) == @is_waiting(id)
   claim if result is some(deciders) {
     not deciders.is_empty() and ids.is_oldest_first(deciders) and every other: ProposalId {
-      deciders.has(other) == @ledger.is_decider(other, @waitlist.proposals[id])
+      deciders.has(other) == @ledger.is_decider(other, @waitlist.proposals[id], none)
     }
   }
 
@@ -462,7 +462,7 @@ spec fn Bag.has_wronged_nobody(self, before: Bag<K>, decisions: [Decision<K>]) -
 // Whether every other proposal that was waiting, but not on this one, is still waiting.
 spec fn Bag.has_kept_bystanders(self, before: Bag<K>, id: ProposalId) -> Bool {
   every other, changes in before.waitlist.proposals {
-    other == id or before.ledger.is_decider(id, changes) or @is_waiting(other)
+    other == id or before.ledger.is_decider(id, changes, none) or @is_waiting(other)
   }
 }
 

@@ -68,14 +68,16 @@ pub spec fn Ledger.has_keys_of(self, changes: Changes<K>) -> Bool {
 }
 
 // Whether there's a key that these changes fit in this way.
-pub spec fn Ledger.has_fit(self, changes: Changes<K>, fit: Fit) -> Bool {
-  any key, amount in changes { @tallies.has(key) and @tallies[key].fit(amount) == fit }
+pub spec fn Ledger.has_fit(self, changes: Changes<K>, fit: Fit, without: ProposalId?) -> Bool {
+  any key, amount in changes {
+    @tallies.has(key) and @tallies[key].fit(amount, without) == fit
+  }
 }
 
 // Whether these changes can neither be accepted nor ruled out yet.
 pub spec fn Ledger.is_in_doubt(self, changes: Changes<K>) -> Bool {
   (every key, amount in changes { @tallies.has(key) and @tallies[key].fit(amount) != :hopeless })
-    and @has_fit(changes, :doubtful)
+    and @has_fit(changes, :doubtful, none)
 }
 
 // Whether there's a key that these changes might not fit.
@@ -91,17 +93,19 @@ pub spec fn Ledger.would_overrun(self, key: K, amount: Amount) -> Bool {
   not found.limits.min <= found.count + amount <= found.limits.max
 }
 
-// A proposal fits as badly as its worst key does.
-pub fn Ledger.fit(self, changes: Changes<K>) -> Fit {
+// A proposal fits as badly as its worst key does. Here and below, a revision is judged `without`
+// the proposal that it would replace.
+pub fn Ledger.fit(self, changes: Changes<K>, without: ProposalId? = none) -> Fit {
   proved require @has_keys_of(changes)
-  claim (result == :hopeless) == @has_fit(changes, :hopeless)
-  claim (result == :doubtful) == @is_in_doubt(changes)
+  claim (result == :hopeless) == @has_fit(changes, :hopeless, without)
+  claim (result == :doubtful)
+    == (@has_fit(changes, :doubtful, without) and not @has_fit(changes, :hopeless, without))
   claim (result == :certain)
-    == every key, amount in changes { @tallies[key].fit(amount) == :certain }
+    == every key, amount in changes { @tallies[key].fit(amount, without) == :certain }
 
   var worst = Fit.certain
   for key, amount in changes {
-    match @tallies[key].fit(amount) {
+    match @tallies[key].fit(amount, without) {
       :certain => {}
       :doubtful => worst = :doubtful
       :hopeless => return :hopeless
@@ -111,13 +115,13 @@ pub fn Ledger.fit(self, changes: Changes<K>) -> Fit {
   worst
 }
 
-pub fn Ledger.hopeless_keys(self, changes: Changes<K>) -> List<K> {
+pub fn Ledger.hopeless_keys(self, changes: Changes<K>, without: ProposalId? = none) -> List<K> {
   proved require @has_keys_of(changes)
   claim every key: K {
-    result.has(key) == (changes.has(key) and @tallies[key].fit(changes[key]) == :hopeless)
+    result.has(key) == (changes.has(key) and @tallies[key].fit(changes[key], without) == :hopeless)
   }
 
-  changes.filter_map((key, amount) => if @tallies[key].fit(amount) == :hopeless {
+  changes.filter_map((key, amount) => if @tallies[key].fit(amount, without) == :hopeless {
     key
   } else {
     none
@@ -125,36 +129,46 @@ pub fn Ledger.hopeless_keys(self, changes: Changes<K>) -> List<K> {
 }
 
 // Returns the open proposals that change a key on which these changes are in doubt, oldest first.
-pub fn Ledger.deciders(self, changes: Changes<K>) -> List<ProposalId> {
+pub fn Ledger.deciders(self, changes: Changes<K>, without: ProposalId? = none) -> List<ProposalId> {
   proved require @has_keys_of(changes)
-  claim every id: ProposalId { result.has(id) == @is_decider(id, changes) }
-  claim if @is_in_doubt(changes) { not result.is_empty() }
+  claim every id: ProposalId { result.has(id) == @is_decider(id, changes, without) }
+  claim if @has_fit(changes, :doubtful, without) { not result.is_empty() }
   claim ids.is_oldest_first(result)
 
   var deciders = List<ProposalId>()
   for key, amount in changes {
     invariant every id: ProposalId {
-      deciders.has(id) == any each, change in changes {
-        not _rest.has(each) and @tallies[each].fit(change) == :doubtful and @amount(id, each) != 0
-      }
+      deciders.has(id)
+        == (id != without and any each, change in changes {
+          not _rest.has(each)
+            and @tallies[each].fit(change, without) == :doubtful
+            and @amount(id, each) != 0
+        })
     }
 
     invariant every each, change in changes {
-      if not _rest.has(each) and @tallies[each].fit(change) == :doubtful { not deciders.is_empty() }
+      if not _rest.has(each) and @tallies[each].fit(change, without) == :doubtful {
+        not deciders.is_empty()
+      }
     }
 
     found = @tallies[key]
     prove every id: ProposalId { (found.holds.get(id) else 0) == @amount(id, key) }
-    if found.fit(amount) == :doubtful { deciders.append(found.holders()) }
+    if found.fit(amount, without) == :doubtful { deciders.append(found.holders(without)) }
   }
 
   prove if not deciders.is_empty() { deciders.has(deciders[0]) }
   ids.oldest_first(deciders)
 }
 
-pub spec fn Ledger.is_decider(self, id: ProposalId, changes: Changes<K>) -> Bool {
-  any key, amount in changes {
-    @tallies.has(key) and @tallies[key].fit(amount) == :doubtful and @amount(id, key) != 0
+pub spec fn Ledger.is_decider(
+  self,
+  id: ProposalId,
+  changes: Changes<K>,
+  without: ProposalId?,
+) -> Bool {
+  id != without and any key, amount in changes {
+    @tallies.has(key) and @tallies[key].fit(amount, without) == :doubtful and @amount(id, key) != 0
   }
 }
 
@@ -217,7 +231,7 @@ pub fn Ledger.settle(edit self, id: ProposalId, outcome: Outcome) {
   }
 
   claim every waiting: Changes<K> {
-    if (old self).is_in_doubt(waiting) and not (old self).is_decider(id, waiting) {
+    if (old self).is_in_doubt(waiting) and not (old self).is_decider(id, waiting, none) {
       @is_in_doubt(waiting)
     }
   }

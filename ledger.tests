@@ -43,3 +43,12 @@ test "canceling releases every key" {
   ledger.settle(order, :canceled)
   expect ranges(ledger) == [(5, 5, 5), (5, 5, 5)] and ledger.open.is_empty()
 }
+
+test "a proposal isn't in the way of its own revision" {
+  var ledger = busy_ledger()
+  other = ProposalId { number: 2 }
+  ledger.accept(other, changes(-1, 0))
+  expect ledger.fit(changes(-4, 5), without: order) == :certain
+  expect ledger.deciders(changes(-5, 5), without: order) == [other]
+  expect ledger.hopeless_keys(changes(-5, -6), without: order) == ["bolts"]
+}

@@ -40,23 +40,38 @@ pub fn Tally.of(count: Int, limits: Limits) -> Tally? {
   Tally { limits, count, lowest: count, highest: count, holds: Map() }
 }
 
-pub fn Tally.fit(self, amount: Amount) -> Fit {
-  claim (result == :certain)
-    == (@limits.min <= @lowest + amount and @highest + amount <= @limits.max)
-  claim (result == :hopeless) == (@highest + amount < @limits.min or @limits.max < @lowest + amount)
+// Returns the lowest and highest counts that the holds could reach, leaving out one proposal's.
+pub fn Tally.ends(self, without: ProposalId?) -> (Int, Int) {
+  claim @limits.min <= result.0 <= @count <= result.1 <= @limits.max
 
+  id = without else return (@lowest, @highest)
+  own = @holds.get(id) else 0
+  prove @lowest - min(own, 0) <= @count <= @highest - max(own, 0)
+  (Int(@lowest - min(own, 0)), Int(@highest - max(own, 0)))
+}
+
+// A revision is judged `without` the hold of the proposal that it would replace.
+pub fn Tally.fit(self, amount: Amount, without: ProposalId? = none) -> Fit {
+  spec ends = @ends(without)
+  claim (result == :certain) == (@limits.min <= ends.0 + amount and ends.1 + amount <= @limits.max)
+  claim (result == :hopeless) == (ends.1 + amount < @limits.min or @limits.max < ends.0 + amount)
+
+  (lowest, highest) = @ends(without)
   floor = i128(@limits.min)
   ceiling = i128(@limits.max)
-  if floor - @lowest <= amount <= ceiling - @highest { return :certain }
-  if floor - @highest <= amount <= ceiling - @lowest { :doubtful } else { :hopeless }
+  if floor - lowest <= amount <= ceiling - highest { return :certain }
+  if floor - highest <= amount <= ceiling - lowest { :doubtful } else { :hopeless }
 }
 
 // Returns the open proposals that would change this count.
-pub fn Tally.holders(self) -> List<ProposalId> {
-  claim every id: ProposalId { result.has(id) == ((@holds.get(id) else 0) != 0) }
-  claim if @lowest < @highest { not result.is_empty() }
+pub fn Tally.holders(self, without: ProposalId?) -> List<ProposalId> {
+  claim every id: ProposalId {
+    result.has(id) == (id != without and (@holds.get(id) else 0) != 0)
+  }
 
-  @holds.filter_map((id, amount) => if amount != 0 { id } else { none })
+  claim if @ends(without).0 < @ends(without).1 { not result.is_empty() }
+
+  @holds.filter_map((id, amount) => if amount != 0 and id != without { id } else { none })
 }
 
 // Sets an amount aside until its proposal is settled.
