@@ -1,4 +1,5 @@
-// Reconsiders the waiting proposals after an open one has been settled, in whole or in part.
+// Reconsiders the waiting proposals after an open one has been settled, revised or partly
+// confirmed.
 
 part proofs/admission
 

@@ -6,7 +6,7 @@ pub module
 import ./admission
 import ./ids
 import ./ledger { Changes, Ledger }
-import ./tally { Outcome, Tally }
+import ./tally { Fit, Outcome, Tally }
 import ./waitlist { Waitlist }
 
 must only panic explicitly
@@ -30,11 +30,22 @@ pub type Answer<K: Key + Copy + Owned> =
   // These keys would leave their limits however the open proposals were settled.
   | impossible(List<K>)
 
+// The answer to a revision. Where it names the open proposals that matter, the oldest is first.
+pub type Revision<K: Key + Copy + Owned> =
+  // The proposal is open with the new amounts, and these waiting proposals were decided.
+  | accepted(List<Decision<K>>)
+  // It depends on these others. The proposal is open with its old amounts, and the request is gone.
+  | not_now(List<ProposalId>)
+  // The proposal is still waiting, in its old place in line, with the new amounts and on these.
+  | undecided(List<ProposalId>)
+  // These keys would leave their limits however the others were settled. Nothing has changed.
+  | impossible(List<K>)
+
 // What became of a waiting proposal: `admitted(id)`, or `refused(id, keys)`.
 pub type Decision<K: Key + Copy + Owned> = admission.Decision<K>
 
-// The amount at this position in a proposal's list is for a key that hasn't been added. Holding the
-// key itself would make this generic, and a caller couldn't then pass on failures from two kinds of
+// The amount at this position in the list is for a key that hasn't been added. Holding the key
+// itself would make this generic, and a caller couldn't then pass on failures from two kinds of
 // bag.
 pub data UnknownKey { position: Int }
 
@@ -233,6 +244,109 @@ fn out_of_ids(next_number: Int) -> never {
   panic("the bag has given out every id")
 }
 
+// Replaces all that an open or waiting proposal has left. The amounts are judged as a new
+// proposal's would be, with its old ones left out of the bag.
+pub fn Bag.revise(edit self, id: ProposalId, amounts: [(K, Int)]) -> Revision<K>
+    fails SettleError | UnknownKey {
+  claim never panics
+  claim terminates
+  claim if not (old self).is_open(id) and not (old self).is_waiting(id) {
+    fails :unknown_proposal
+  } else if amounts.find_where(pair => (old self).counts(pair.0) is none) is some(first) {
+    fails UnknownKey { position } and position == first
+  } else {
+    succeeds
+  }
+
+  claim if fails { identical(self, old self) }
+  claim if succeeds {
+    (result is :accepted(_)) == (old self).is_safe_revision(id, amounts)
+  }
+
+  claim if succeeds {
+    (result is :impossible(_))
+      == any pair in amounts { (old self).revised_fit(id, pair.0, amounts) == :hopeless }
+  }
+
+  claim if succeeds and result is :accepted(decisions) {
+    @is_open(id)
+      and @has_revised(old self, id, amounts)
+      and @has_reported(old self, id, decisions)
+      and @has_wronged_nobody(old self, decisions)
+      and every decision in decisions { decision.id() != id }
+  }
+
+  claim if succeeds and result is :not_now(deciders) {
+    @is_open(id)
+      and identical(self, old self)
+      and not deciders.is_empty()
+      and ids.is_oldest_first(deciders)
+      and every other: ProposalId {
+        deciders.has(other)
+          == (other != id and any pair in amounts {
+            @revised_fit(id, pair.0, amounts) == :doubtful and @ledger.amount(other, pair.0) != 0
+          })
+      }
+  }
+
+  claim if succeeds and result is :undecided(deciders) {
+    (old self).is_waiting(id)
+      and @waiting_on(id) == deciders
+      and @has_revised(old self, id, amounts)
+      and identical(@ledger, old @ledger)
+      and @waitlist.has_other_proposals_of(old @waitlist, id)
+  }
+
+  claim if succeeds and result is :impossible(keys) {
+    identical(self, old self) and every key: K {
+      keys.has(key) == (@revised_fit(id, key, amounts) == :hopeless)
+    }
+  }
+
+  claim @has_kept_bystanders(old self, id)
+
+  if not @is_open(id) and not @is_waiting(id) { fail SettleError.unknown_proposal }
+  changes = @totals(amounts)
+  match @ledger.fit(changes, without: id) {
+    :certain => :accepted(@accept_revision(id, changes))
+    :doubtful => {
+      deciders = @ledger.deciders(changes, without: id)
+      if @is_open(id) { return :not_now(deciders) }
+
+      // The line is ordered by id, so the proposal keeps its place.
+      _ = @waitlist.remove(id)
+      @waitlist.add(id, changes)
+      :undecided(deciders)
+    }
+    :hopeless => :impossible(@ledger.hopeless_keys(changes, without: id))
+  }
+}
+
+fn Bag.accept_revision(edit self, id: ProposalId, take changes: Changes<K>) -> List<Decision<K>> {
+  proved require @is_open(id) or @is_waiting(id)
+  proved require every key, amount in changes {
+    @ledger.tallies.has(key) and @ledger.tallies[key].fit(amount, without: id) == :certain
+  }
+
+  claim identical(@ledger.open.get(id), some(old changes)) and @has_kept_counts(old self)
+  claim @has_kept_others_open(old self, id)
+  claim @has_reported(old self, id, result) and @has_wronged_nobody(old self, result)
+  claim @has_kept_bystanders(old self, id)
+
+  // A waiting proposal has nothing to release, so accepting it can't decide another.
+  if @is_waiting(id) {
+    _ = @waitlist.remove(id)
+    @ledger.accept(id, changes)
+    return []
+  }
+
+  // The new amounts are held before any waiting proposal gets a turn.
+  candidates = @waitlist.competing_with(@ledger.open[id], @ledger)
+  @ledger.settle(id, :canceled)
+  @ledger.accept(id, changes)
+  admission.reconsider(edit @ledger, edit @waitlist, candidates)
+}
+
 // Applies all that an open proposal has left. Returns a decision for each waiting proposal
 // that this admits or refuses, in the order that they arrived.
 pub fn Bag.confirm(edit self, id: ProposalId) -> List<Decision<K>> fails SettleError {
@@ -377,6 +491,22 @@ pub spec fn Bag.is_out_of_reach(self, key: K, amounts: [(K, Int)]) -> Bool {
   found.highest + total < found.limits.min or found.limits.max < found.lowest + total
 }
 
+// How a key's total would fit the counts that the other open proposals could take it to.
+spec fn Bag.revised_fit(self, id: ProposalId, key: K, amounts: [(K, Int)]) -> Fit {
+  found = @ledger.tallies.get(key) else return :certain
+  total = ledger.total_for(key, amounts)
+  lowest = found.lowest - min(@ledger.amount(id, key), 0) + total
+  highest = found.highest - max(@ledger.amount(id, key), 0) + total
+  if highest < found.limits.min or found.limits.max < lowest { return :hopeless }
+  if found.limits.min <= lowest and highest <= found.limits.max { :certain } else { :doubtful }
+}
+
+pub spec fn Bag.is_safe_revision(self, id: ProposalId, amounts: [(K, Int)]) -> Bool {
+  every pair in amounts {
+    @ledger.tallies.has(pair.0) and @revised_fit(id, pair.0, amounts) == :certain
+  }
+}
+
 // Whether a key's total is between 0 and what a proposal has left for it.
 pub spec fn Bag.is_held(self, id: ProposalId, key: K, amounts: [(K, Int)]) -> Bool {
   min(@amount(id, key), 0) <= ledger.total_for(key, amounts) <= max(@amount(id, key), 0)
@@ -432,6 +562,22 @@ spec fn Bag.has_confirmed_part(self, before: Bag<K>, id: ProposalId, amounts: [(
     and @has_kept_others_open(before, id)
 }
 
+// Whether a proposal has just these amounts left, and the counts and the other open proposals are
+// as they were.
+spec fn Bag.has_revised(self, before: Bag<K>, id: ProposalId, amounts: [(K, Int)]) -> Bool {
+  (every key: K { @amount(id, key) == ledger.total_for(key, amounts) })
+    and @has_kept_counts(before)
+    and @has_kept_others_open(before, id)
+}
+
+spec fn Bag.has_kept_counts(self, before: Bag<K>) -> Bool {
+  @next_number == before.next_number
+    and @ledger.has_same_keys(before.ledger)
+    and every key, earlier in before.ledger.tallies {
+      @ledger.tallies[key].count == earlier.count and @ledger.tallies[key].limits == earlier.limits
+    }
+}
+
 spec fn Bag.has_kept_others_open(self, before: Bag<K>, id: ProposalId) -> Bool {
   every other, changes in before.ledger.open {
     other == id or identical(@ledger.open.get(other), some(changes))
@@ -443,7 +589,8 @@ spec fn Bag.has_kept_others_open(self, before: Bag<K>, id: ProposalId) -> Bool {
 spec fn Bag.has_reported(self, before: Bag<K>, id: ProposalId, decisions: [Decision<K>]) -> Bool {
   if before.is_waiting(id) {
     return decisions.is_empty()
-      and identical(@ledger, before.ledger)
+      and @ledger.has_other_proposals_of(before.ledger, id)
+      and (@is_open(id) or identical(@ledger, before.ledger))
       and @waitlist.has_other_proposals_of(before.waitlist, id)
   }
 

@@ -303,8 +303,7 @@ test "a proposal stops mattering to a key once it has nothing left for it" {
 }
 
 test "a part that fails gives the first reason that applies, and changes nothing" {
-  var bag = Bag<Text>.new()
-  for key in ["a", "b"] { bag.add_key(key, 5) }
+  var bag = stocked([("a", 5), ("b", 5)])
   first = bag.accepted([("a", -3)])
   second = bag.waiting([("a", -3)])
   expect bag.confirm_part(first, [("a", each(-4, 1))]) fails NotHeld { position: 0 }
@@ -329,6 +328,122 @@ test "a part is judged by each key's total, and a failure gives the key's first 
   expect bag.confirm_part(sale, [("pins", 0)]) fails UnknownKey { position: 0 }
   expect bag.confirm_part(sale, [("bolts", 1), ("bolts", -1)]).is_empty()
   expect bag.remaining(sale) == some([("nuts", -3)]) and bag.range("bolts") == (5, 5, 5)
+}
+
+// Each key may be anything from 0 up.
+fn stocked(counts: [(Text, Int)]) -> Bag<Text> {
+  var bag = Bag<Text>.new()
+  for (key, count) in counts { bag.add_key(key, count) }
+  bag
+}
+
+test "a cart that shrinks keeps the rest, and admits a waiting one once there's room" {
+  var bag = stocked([("mugs", 4)])
+  ann = bag.accepted([("mugs", -3)])
+  bob = bag.waiting([("mugs", -3)])
+  expect bag.revise(ann, [("mugs", -2)]) == :accepted([]) and bag.waiting_on(bob) == [ann]
+  expect bag.revise(ann, [("mugs", -1)]) == :accepted([:admitted(bob)])
+  expect bag.range("mugs") == (0, 4, 4)
+  _ = bag.confirm(ann)
+  expect bag.range("mugs") == (0, 3, 3)
+}
+
+test "an open proposal's revision that's in doubt or impossible changes nothing, and isn't kept" {
+  var bag = stocked([("mugs", 5), ("kettles", 1)])
+  ann = bag.accepted([("mugs", -2)])
+  bob = bag.accepted([("mugs", -2)])
+  expect bag.revise(ann, [("mugs", -4), ("kettles", -1)]) == :not_now([bob])
+  expect bag.range("kettles") == (1, 1, 1)
+  expect bag.revise(ann, [("mugs", -6)]) == :impossible(["mugs"])
+  expect bag.remaining(ann) == some([("mugs", -2)])
+  expect bag.revise(ann, [("mugs", -3), ("kettles", -1)]) == :accepted([])
+  expect bag.cancel(bob).is_empty() and bag.remaining(ann) == some([("mugs", -3), ("kettles", -1)])
+}
+
+test "a revision holds its new key before anyone is reconsidered for the one that it drops" {
+  var bag = stocked([("small", 1), ("large", 1)])
+  ann = bag.accepted([("small", -1)])
+  bob = bag.waiting([("small", -1), ("large", -1)])
+  cyd = bag.waiting([("small", -1)])
+  expect bag.waiting_on(each(bob, cyd)) == [ann]
+  expect bag.revise(ann, [("large", -1)]) == :accepted([:admitted(cyd)])
+  expect bag.waiting_on(bob) == [ann, cyd]
+}
+
+test "a waiting proposal that's revised keeps its place in line, unless it's now safe" {
+  var bag = stocked([("seats", 4)])
+  ann = bag.accepted([("seats", -3)])
+  bob = bag.waiting([("seats", -2)])
+  cyd = bag.waiting([("seats", -3)])
+  dee = bag.waiting([("seats", -2)])
+  expect bag.revise(bob, [("seats", -5)]) == :impossible(["seats"])
+  expect bag.is_waiting(bob) and bag.remaining(bob) == some([("seats", -2)])
+  expect bag.revise(bob, [("seats", -3)]) == :undecided([ann])
+  expect bag.revise(dee, [("seats", -1)]) == :accepted([])
+  expect bag.cancel(ann) == [:admitted(bob)] and bag.waiting_on(cyd) == [bob, dee]
+}
+
+test "a waiting proposal that's revised to another key is admitted when that key has room" {
+  var bag = hardware()
+  nuts = bag.accepted([("nuts", -5)])
+  bolts = bag.accepted([("bolts", -5)])
+  late = bag.waiting([("nuts", -1)])
+  expect bag.revise(late, [("bolts", -1)]) == :undecided([bolts])
+  expect bag.cancel(nuts).is_empty() and bag.cancel(bolts) == [:admitted(late)]
+}
+
+test "a revision that changes a sign refuses what counted on the old one" {
+  var bag = hardware()
+  delivery = bag.accepted([("nuts", 5)])
+  sale = bag.waiting([("nuts", -6)])
+  refill = bag.waiting([("nuts", 5)])
+  expect bag.revise(delivery, [("nuts", -5)])
+    == :accepted([:refused(sale, ["nuts"]), :admitted(refill)])
+}
+
+test "a revision sets the order of the keys, and may be empty" {
+  var bag = hardware()
+  sale = bag.accepted([("nuts", -1), ("bolts", -1)])
+  expect bag.revise(sale, [("bolts", -9), ("nuts", -1), ("bolts", 8)]) == :accepted([])
+  expect bag.remaining(sale) == some([("bolts", -1), ("nuts", -1)])
+  expect bag.revise(sale, []) == :accepted([]) and bag.remaining(sale) == some([])
+  expect bag.is_open(sale) and bag.range("nuts") == (5, 5, 5)
+}
+
+test "a revision doesn't undo a confirmed part, and a proposal with nothing left stays open" {
+  var bag = Bag<Text>.new()
+  bag.add_key("disk", 0, Limits { max: 100 })
+  upload = bag.accepted([("disk", 80)])
+  small = bag.waiting([("disk", 50)])
+  large = bag.waiting([("disk", 70)])
+  expect bag.confirm_part(upload, [("disk", 40)]) == [:refused(large, ["disk"])]
+  expect bag.is_waiting(small)
+  expect bag.revise(upload, [("disk", 10)]) == :accepted([:admitted(small)])
+  expect bag.confirm_part(upload, [("disk", 10)]).is_empty()
+  expect bag.is_open(upload) and bag.remaining(upload) == some([])
+  _ = bag.confirm(upload)
+  expect bag.range("disk") == (50, 50, 100) and bag.remaining(upload) is none
+}
+
+test "a revision that fails gives the first reason that applies, and changes nothing" {
+  var bag = stocked([("a", 5), ("b", 5)])
+  first = bag.accepted([("a", -3)])
+  second = bag.waiting([("a", -3)])
+  id = each(first, second)
+  expect bag.revise(id, [("a", -4), ("c", -1)]) fails UnknownKey { position: 1 }
+  expect bag.revise(ProposalId { number: 9 }, [("c", -1)]) fails :unknown_proposal
+  expect bag.range("a") == (2, 5, 5) and bag.remaining(id) == some([("a", -3)])
+}
+
+test "a total that's wider than an Int is read back, partly confirmed and revised" {
+  (least, most) = (Int.min_value(), Int.max_value())
+  var bag = Bag<Text>.new()
+  bag.add_key("x", least, Limits { min: least })
+  rise = bag.accepted([("x", most), ("x", most), ("x", 1)])
+  expect bag.remaining(rise) == some([("x", (1 << 64) - 1)])
+  _ = bag.confirm_part(rise, [("x", most)])
+  expect bag.range("x") == (-1, -1, most) and bag.remaining(rise) == some([("x", 1 << 63)])
+  expect bag.revise(rise, [("x", -most)]) == :accepted([]) and bag.range("x") == (least, -1, -1)
 }
 
 fn take_one_from_each(edit parts: Bag<Text>, edit seats: Bag<Int>) {
