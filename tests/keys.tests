@@ -1,5 +1,5 @@
 // The proofs are checked for Text and Int keys. These are types of key that differ most from those.
-import escrow { Bag }
+import escrow { Bag, NotHeld }
 
 type Price = Decimal(2)
 type Product = single(Int) | kit(List<Product>)
@@ -12,6 +12,9 @@ fn expect_keys_are_told_apart<K: Key + Copy + Owned>(a: K, b: K) {
   :accepted(both) = bag.propose([(a, -1), (b, -1)]) else panic("it fits")
   :undecided(first, _) = bag.propose([(a, -1)]) else panic("it may fit")
   :undecided(second, _) = bag.propose([(b, -1), (a, -1)]) else panic("it may fit")
+  expect bag.revise(both, [(b, -1), (a, -1)]) == :accepted([])
+  expect bag.confirm_part(both, [(a, 0), (b, 1)]) fails NotHeld { position: 1 }
+  expect bag.remaining(both) == some([(b, -1), (a, -1)])
   expect bag.cancel(both) == [:admitted(first)]
   expect bag.confirm(first) == [:refused(second, [a])]
 }

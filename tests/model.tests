@@ -1,6 +1,6 @@
 // Compares the bag with a model that lists every outcome of the open proposals, and that looks at
 // every waiting proposal after each change to an open one.
-import escrow { Answer, Bag, Counts, Decision, Limits, NotHeld, ProposalId, UnknownKey }
+import escrow { Answer, Bag, Counts, Decision, Limits, NotHeld, ProposalId, Revision, UnknownKey }
 import random
 
 // With few keys and narrow limits, proposals often compete.
@@ -109,6 +109,24 @@ fn Model.settle(edit self, proposal: Proposal, is_confirmed: Bool) -> List<Decis
   @reconsider()
 }
 
+fn Model.revise(edit self, id: ProposalId, amounts: [(Part, i128)]) -> Revision<Part> {
+  others = Model { ..self, open: @open.filter(proposal => proposal.id != id) }
+  outcomes = others.outcomes()
+  (sometimes, always) = others.overruns(outcomes, amounts)
+  if not always.is_empty() { return :impossible(always) }
+
+  if sometimes.is_empty() {
+    @open = others.open + [Proposal { id, amounts }]
+    @waiting.retain(proposal => proposal.id != id)
+    return :accepted(@reconsider())
+  }
+
+  deciders = others.deciders(outcomes, amounts)
+  at = @waiting.find_where(proposal => proposal.id == id) else return :not_now(deciders)
+  @waiting[at].amounts = amounts
+  :undecided(deciders)
+}
+
 fn Model.confirm_part(edit self, id: ProposalId, amounts: [(Part, i128)]) -> List<Decision<Part>> {
   @state = applied(@state, amounts)
   for edit proposal in @open {
@@ -175,6 +193,8 @@ type Step =
   | cancel(u8)
   | confirm_part(u8, List<(Part, Amount)>)
   | confirm_share(u8, Quarters)
+  | revise(u8, List<(Part, Amount)>)
+  | revise_to_share(u8, Quarters)
   | add_key(Part, Amount, Amount, Amount)  // Its min, its count and its max.
 
 // Unlike a step, a call may have any Int in it.
@@ -184,6 +204,7 @@ type Call =
   | confirm(u8)
   | cancel(u8)
   | confirm_part(u8, Request)
+  | revise(u8, Request)
 
 fn Step.call(self) -> Call {
   match self {
@@ -194,6 +215,8 @@ fn Step.call(self) -> Call {
     :cancel(pick) => :cancel(pick)
     :confirm_part(pick, all) => :confirm_part(pick, :listed(all.map(((a, m)) => (a, Int(m)))))
     :confirm_share(pick, quarters) => :confirm_part(pick, :share(quarters))
+    :revise(pick, all) => :revise(pick, :listed(all.map(((a, m)) => (a, Int(m)))))
+    :revise_to_share(pick, quarters) => :revise(pick, :share(quarters))
     :add_key(part, low, count, high) => :add_key(part, count, Limits { min: low, max: high })
   }
 }
@@ -221,6 +244,7 @@ fn compare_call(edit bag: Bag<Part>, edit model: Model, call: Call) -> List<Deci
     :confirm(pick) => decisions = settle(edit bag, edit model, pick, true)
     :cancel(pick) => decisions = settle(edit bag, edit model, pick, false)
     :confirm_part(pick, request) => decisions = confirm_part(edit bag, edit model, pick, request)
+    :revise(pick, request) => decisions = revise(edit bag, edit model, pick, request)
   }
 
   expect_same_state(bag, model)
@@ -273,6 +297,7 @@ fn settle(
   expect bag.confirm(proposal.id) fails :unknown_proposal
   expect bag.cancel(proposal.id) fails :unknown_proposal
   expect bag.confirm_part(proposal.id, []) fails :unknown_proposal
+  expect bag.revise(proposal.id, []) fails :unknown_proposal
   decisions
 }
 
@@ -303,6 +328,26 @@ fn confirm_part(
   }
 
   []
+}
+
+fn revise(
+  edit bag: Bag<Part>,
+  edit model: Model,
+  pick: u8,
+  request: Request,
+) -> List<Decision<Part>> {
+  proposal = model.pick(pick) else return []
+  amounts = request.amounts_for(proposal)
+  if model.first_unknown(amounts) is some(first) {
+    expect bag.revise(proposal.id, amounts) fails UnknownKey { position } and position == first
+    return []
+  }
+
+  is_less = request is :share(_) and model.open.has(proposal)
+  answer = bag.revise(proposal.id, amounts)
+  expect answer == model.revise(proposal.id, widened(amounts))
+  expect not is_less or answer is :accepted(_)
+  if answer is :accepted(decisions) { decisions } else { [] }
 }
 
 fn expect_same_state(bag: Bag<Part>, model: Model) {
@@ -420,21 +465,23 @@ fn wide_call(edit rng: random.Rng) -> Call {
 
 // Makes long runs of calls, with small amounts and with wide ones, and edits some proposal after
 // each call. Returns the decisions that the edits made.
-fn decisions_of_edits(edit_of: fn(u8, Request) -> Call) -> List<Decision<Part>> {
+fn decisions_of_edits(edit_of: fn(Int, u8, Request) -> Call) -> List<Decision<Part>> {
   var decisions = List<Decision<Part>>()
   for seed in 0..40 {
     var rng = random.new(seed), bag = Bag<Part>.new(), model = Model {}
     is_wide = seed % 2 == 0
     keys = if is_wide { wide_keys() } else { narrow_keys(Part.all) }
     for call in keys { _ = compare_call(edit bag, edit model, call) }
-    for _ in 0..80 {
+    for turn in 0..80 {
       _ = compare_call(edit bag, edit model, random_call(edit rng, is_wide))
       request: Request = match random_call(edit rng, is_wide) {
         :propose(amounts) => :listed(amounts)
         else => :share(Quarters(rng.below(5)))
       }
 
-      decisions.append(compare_call(edit bag, edit model, edit_of(u8(rng.below(256)), request)))
+      decisions.append(
+        compare_call(edit bag, edit model, edit_of(turn, u8(rng.below(256)), request))
+      )
     }
   }
 
@@ -446,7 +493,17 @@ fn random_call(edit rng: random.Rng, is_wide: Bool) -> Call {
 }
 
 test "the bag agrees with the model over long runs in which parts admit and refuse many" {
-  decisions = decisions_of_edits((pick, request) => :confirm_part(pick, request))
+  decisions = decisions_of_edits((_, pick, request) => :confirm_part(pick, request))
+  expect decisions.count(decision => decision is :admitted(_)) >= 20
+  expect decisions.count(decision => decision is :refused(_, _)) >= 20
+}
+
+test "the bag agrees with the model over long runs of revisions, with and without parts" {
+  has_parts = each(false, true)
+  decisions = decisions_of_edits((turn, pick, request) => {
+    if has_parts and turn % 2 == 0 { :confirm_part(pick, request) } else { :revise(pick, request) }
+  })
+
   expect decisions.count(decision => decision is :admitted(_)) >= 20
   expect decisions.count(decision => decision is :refused(_, _)) >= 20
 }
