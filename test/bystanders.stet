@@ -1,5 +1,5 @@
-// A settlement shouldn't pay for the waiting proposals that don't depend on it. Each case here
-// takes under a second if it doesn't, and minutes if it does.
+// A settlement, a revision or a part shouldn't pay for the waiting proposals that don't depend on
+// it. Each case here takes under a second if it doesn't, and minutes if it does.
 import escrow { Bag, Limits, ProposalId }
 
 const size = 200_000
@@ -16,13 +16,15 @@ fn bag_with_a_disk() -> Bag<Int> {
 }
 
 // Each user may make one upload at a time, and has a second waiting. All of them change the disk,
-// each by a different amount unless `bytes` is 0.
-fn uploads_wait_for_their_own_users(bytes: Int) {
+// each by a different amount unless `bytes` is 0. The first makes way by being canceled, or else by
+// a part and a revision.
+fn uploads_wait_for_their_own_users(bytes: Int, is_edited: Bool) {
   var bag = bag_with_a_disk(), uploads = List<(ProposalId, ProposalId)>()
 
-  // One proposal that's really in doubt on the disk mustn't bring the others back into it.
-  _ = accepted(edit bag, [(disk, -1)])
-  _ = waiting(edit bag, [(disk, -plenty)])
+  // One proposal that's really in doubt on the disk mustn't bring the others back into it. All the
+  // parts together are too small to decide it.
+  _ = accepted(edit bag, [(disk, -plenty / 4)])
+  _ = waiting(edit bag, [(disk, -plenty / 8 * 7)])
   for user in 0..size {
     bag.add_key(user, 1)
     amounts = [(user, -1), (disk, bytes * (user + 1))]
@@ -31,7 +33,18 @@ fn uploads_wait_for_their_own_users(bytes: Int) {
 
   started = Clock.monotonic()
   for (first, second) in uploads {
-    if bag.cancel(first) != [:admitted(second)] { panic("the second upload wasn't admitted") }
+    if is_edited {
+      if not bag.confirm_part(first, [(disk, bytes / 2)]).is_empty() {
+        panic("the second should wait")
+      }
+
+      if bag.revise(first, [(disk, bytes)]) != :accepted([:admitted(second)]) {
+        panic("the revision didn't admit the second upload")
+      }
+    } else if bag.cancel(first) != [:admitted(second)] {
+      panic("the second upload wasn't admitted")
+    }
+
     if Clock.monotonic() - started > time_limit { panic("the uploads took too long to settle") }
   }
 }
@@ -45,7 +58,10 @@ fn work_passes_a_large_plan() {
 
   started = Clock.monotonic()
   for _ in 0..size {
-    if not bag.confirm(accepted(edit bag, [(disk, -1)])).is_empty() {
+    work = accepted(edit bag, [(disk, -1)])
+    if bag.revise(work, [(disk, -2)]) != :accepted([])
+        or not bag.confirm_part(work, [(disk, -1)]).is_empty()
+        or not bag.confirm(work).is_empty() {
       panic("the plan should wait")
     }
 
@@ -53,6 +69,26 @@ fn work_passes_a_large_plan() {
   }
 
   if bag.cancel(holder) != [:admitted(plan)] { panic("the plan wasn't admitted") }
+}
+
+// A delivery names a great many keys, each with an order waiting for it, and arrives a key at a
+// time.
+fn parts_only_pay_for_their_own_keys() {
+  var bag = Bag<Int>.new()
+  for key in 0..size { bag.add_key(key, 0) }
+  delivery = accepted(edit bag, List.filled_by(size, key => (key, 1)))
+  orders = List.filled_by(size, key => waiting(edit bag, [(key, -1)]))
+
+  started = Clock.monotonic()
+  for key, order in orders {
+    // A revision that changes nothing doesn't pay for the old keys either.
+    if bag.revise(delivery, [(key, -1)]) != :impossible([key]) { panic("there's nothing to take") }
+    if bag.confirm_part(delivery, [(key, 1)]) != [:admitted(order)] {
+      panic("the order wasn't admitted")
+    }
+
+    if Clock.monotonic() - started > time_limit { panic("the parts took too long to confirm") }
+  }
 }
 
 fn accepted(edit bag: Bag<Int>, amounts: [(Int, Int)]) -> ProposalId {
@@ -66,6 +102,10 @@ fn waiting(edit bag: Bag<Int>, amounts: [(Int, Int)]) -> ProposalId {
 }
 
 fn main() {
-  for bytes in [-1000, 0, 1000] { uploads_wait_for_their_own_users(bytes) }
+  for bytes in [-1000, 0, 1000] {
+    for is_edited in [false, true] { uploads_wait_for_their_own_users(bytes, is_edited) }
+  }
+
   work_passes_a_large_plan()
+  parts_only_pay_for_their_own_keys()
 }
