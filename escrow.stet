@@ -307,11 +307,12 @@ pub fn Bag.revise(edit self, id: ProposalId, amounts: [(K, Int)]) -> Revision<K>
 
   if not @is_open(id) and not @is_waiting(id) { fail SettleError.unknown_proposal }
   changes = @totals(amounts)
+  proof revision_is_judged_by_tallies(self, id, amounts, changes)
   match @ledger.fit(changes, without: id) {
     :certain => :accepted(@accept_revision(id, changes))
+    :doubtful if @is_open(id) => :not_now(@ledger.deciders(changes, without: id))
     :doubtful => {
-      deciders = @ledger.deciders(changes, without: id)
-      if @is_open(id) { return :not_now(deciders) }
+      deciders = @ledger.deciders(changes)
 
       // The line is ordered by id, so the proposal keeps its place.
       _ = @waitlist.remove(id)
@@ -328,22 +329,21 @@ fn Bag.accept_revision(edit self, id: ProposalId, take changes: Changes<K>) -> L
     @ledger.tallies.has(key) and @ledger.tallies[key].fit(amount, without: id) == :certain
   }
 
-  claim identical(@ledger.open.get(id), some(old changes)) and @has_kept_counts(old self)
-  claim @has_kept_others_open(old self, id)
+  claim identical(@ledger.open.get(id), some(old changes)) and @ledger.has_same_counts(old @ledger)
+  claim @next_number == old @next_number and @has_kept_others_open(old self, id)
   claim @has_reported(old self, id, result) and @has_wronged_nobody(old self, result)
   claim @has_kept_bystanders(old self, id)
 
   // A waiting proposal has nothing to release, so accepting it can't decide another.
   if @is_waiting(id) {
     _ = @waitlist.remove(id)
-    @ledger.accept(id, changes)
+    @ledger.revise(id, changes)
     return []
   }
 
   // The new amounts are held before any waiting proposal gets a turn.
   candidates = @waitlist.competing_with(@ledger.open[id], @ledger)
-  @ledger.settle(id, :canceled)
-  @ledger.accept(id, changes)
+  @ledger.revise(id, changes)
   admission.reconsider(edit @ledger, edit @waitlist, candidates)
 }
 
@@ -493,6 +493,8 @@ pub spec fn Bag.is_out_of_reach(self, key: K, amounts: [(K, Int)]) -> Bool {
 
 // How a key's total would fit the counts that the other open proposals could take it to.
 spec fn Bag.revised_fit(self, id: ProposalId, key: K, amounts: [(K, Int)]) -> Fit {
+  opaque
+
   found = @ledger.tallies.get(key) else return :certain
   total = ledger.total_for(key, amounts)
   lowest = found.lowest - min(@ledger.amount(id, key), 0) + total
@@ -566,16 +568,9 @@ spec fn Bag.has_confirmed_part(self, before: Bag<K>, id: ProposalId, amounts: [(
 // as they were.
 spec fn Bag.has_revised(self, before: Bag<K>, id: ProposalId, amounts: [(K, Int)]) -> Bool {
   (every key: K { @amount(id, key) == ledger.total_for(key, amounts) })
-    and @has_kept_counts(before)
+    and @next_number == before.next_number
+    and @ledger.has_same_counts(before.ledger)
     and @has_kept_others_open(before, id)
-}
-
-spec fn Bag.has_kept_counts(self, before: Bag<K>) -> Bool {
-  @next_number == before.next_number
-    and @ledger.has_same_keys(before.ledger)
-    and every key, earlier in before.ledger.tallies {
-      @ledger.tallies[key].count == earlier.count and @ledger.tallies[key].limits == earlier.limits
-    }
 }
 
 spec fn Bag.has_kept_others_open(self, before: Bag<K>, id: ProposalId) -> Bool {
@@ -610,6 +605,28 @@ spec fn Bag.has_wronged_nobody(self, before: Bag<K>, decisions: [Decision<K>]) -
 spec fn Bag.has_kept_bystanders(self, before: Bag<K>, id: ProposalId) -> Bool {
   every other, changes in before.waitlist.proposals {
     other == id or before.ledger.is_decider(id, changes, none) or @is_waiting(other)
+  }
+}
+
+proof fn revision_is_judged_by_tallies<K: Key + Copy + Owned>(
+  bag: Bag<K>,
+  id: ProposalId,
+  amounts: [(K, Int)],
+  changes: Changes<K>,
+) {
+  require bag.ledger.has_keys_of(changes)
+  require every key: K { (changes.get(key) else 0) == ledger.total_for(key, amounts) }
+  claim every key: K {
+    bag.revised_fit(id, key, amounts)
+      == if changes.has(key) {
+        bag.ledger.tallies[key].fit(changes[key], without: id)
+      } else {
+        :certain
+      }
+  }
+
+  prove every key, found in bag.ledger.tallies {
+    (found.holds.get(id) else 0) == bag.ledger.amount(id, key)
   }
 }
 

@@ -251,6 +251,30 @@ pub fn Ledger.settle(edit self, id: ProposalId, outcome: Outcome) {
   }
 }
 
+// Makes these changes all that a proposal holds, whether or not it was open.
+pub fn Ledger.revise(edit self, id: ProposalId, take changes: Changes<K>) {
+  proved require every key, amount in changes {
+    @tallies.has(key) and @tallies[key].fit(amount, without: id) == :certain
+  }
+
+  claim identical(@open.get(id), some(old changes)) and @has_other_proposals_of(old self, id)
+  claim @has_same_counts(old self)
+  claim every waiting: Changes<K> {
+    if (old self).is_in_doubt(waiting) and not (old self).is_decider(id, waiting, none) {
+      @is_in_doubt(waiting)
+    }
+  }
+
+  if @open.has(id) { @settle(id, :canceled) }
+  spec released = self
+  @accept(id, changes)
+  prove every waiting: Changes<K> {
+    if released.is_in_doubt(waiting) { @is_in_doubt(waiting) }
+  } by {
+    doubt_survives_accepting(released, self, waiting)
+  }
+}
+
 // Applies some of what an open proposal holds, and leaves the rest held. It only visits the part's
 // keys, however many the proposal has.
 pub fn Ledger.confirm_part(edit self, id: ProposalId, part: Changes<K>) {
@@ -302,6 +326,13 @@ pub fn Ledger.confirm_part(edit self, id: ProposalId, part: Changes<K>) {
 
 pub spec fn Ledger.has_same_keys(self, before: Ledger<K>) -> Bool {
   every key: K { @tallies.has(key) == before.tallies.has(key) }
+}
+
+// Whether every key has kept its count and its limits.
+pub spec fn Ledger.has_same_counts(self, before: Ledger<K>) -> Bool {
+  @has_same_keys(before) and every key, earlier in before.tallies {
+    @tallies[key].count == earlier.count and @tallies[key].limits == earlier.limits
+  }
 }
 
 pub spec fn Ledger.has_other_proposals_of(self, before: Ledger<K>, id: ProposalId) -> Bool {
