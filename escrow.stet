@@ -224,6 +224,19 @@ pub fn Bag.propose(edit self, amounts: [(K, Int)]) -> Answer<K> fails UnknownKey
 }
 
 fn Bag.totals(self, amounts: [(K, Int)]) -> Changes<K> fails UnknownKey {
+  claim if amounts.find_where(pair => @counts(pair.0) is none) is some(first) {
+    fails UnknownKey { position } and position == first
+  } else {
+    succeeds
+  }
+
+  claim if succeeds {
+    @ledger.has_keys_of(result) and every key: K {
+      result.has(key) == (any pair in amounts { pair.0 == key })
+        and (result.get(key) else 0) == ledger.total_for(key, amounts)
+    }
+  }
+
   for position, (key, _) in amounts {
     if not @ledger.tallies.has(key) { fail UnknownKey { position } }
   }
@@ -312,11 +325,9 @@ pub fn Bag.revise(edit self, id: ProposalId, amounts: [(K, Int)]) -> Revision<K>
     :certain => :accepted(@accept_revision(id, changes))
     :doubtful if @is_open(id) => :not_now(@ledger.deciders(changes, without: id))
     :doubtful => {
+      proof ledger.doubt_is_real(@ledger, id, changes)
       deciders = @ledger.deciders(changes)
-
-      // The line is ordered by id, so the proposal keeps its place.
-      _ = @waitlist.remove(id)
-      @waitlist.add(id, changes)
+      @waitlist.revise(id, changes)
       :undecided(deciders)
     }
     :hopeless => :impossible(@ledger.hopeless_keys(changes, without: id))
@@ -401,9 +412,12 @@ pub fn Bag.confirm_part(edit self, id: ProposalId, amounts: [(K, Int)]) -> List<
   if @is_waiting(id) { fail SettleError.still_waiting }
   if not @is_open(id) { fail SettleError.unknown_proposal }
   part = @totals(amounts)
-  for position, (key, _) in amounts {
-    if not @ledger.tallies[key].is_held(id, part[key]) { fail NotHeld { position } }
+  prove every pair in amounts {
+    @ledger.tallies[pair.0].is_held(id, part[pair.0]) == @is_held(id, pair.0, amounts)
   }
+
+  not_held = amounts.find_where(((key, _)) => not @ledger.tallies[key].is_held(id, part[key]))
+  if not_held is some(position) { fail NotHeld { position } }
 
   candidates = @waitlist.competing_with(part, @ledger)
   @ledger.confirm_part(id, part)
@@ -701,4 +715,34 @@ pub proof fn answers_are_true_of_every_mix<K: Key + Copy + Owned>(
   }
 
   every_mix_is_within_limits(bag, key, confirmed)
+}
+
+// The same goes for a revision, after every mix of the other open proposals.
+pub proof fn revisions_are_true_of_every_mix<K: Key + Copy + Owned>(
+  bag: Bag<K>,
+  id: ProposalId,
+  amounts: [(K, Int)],
+  key: K,
+  confirmed: [ProposalId],
+) {
+  require bag.is_mix(confirmed) and not confirmed.has(id)
+
+  spec end = bag.count_after(key, confirmed) + ledger.total_for(key, amounts)
+  claim if bag.limits(key) is some(limits) {
+    fit = bag.revised_fit(id, key, amounts)
+    if limits.min <= end <= limits.max { fit != :hopeless } else { fit != :certain }
+  }
+
+  every_mix_is_within_limits(bag, key, confirmed)
+  if bag.is_open(id) { every_mix_is_within_limits(bag, key, confirmed + [id]) }
+}
+
+// It's always safe for an open proposal to ask for less.
+pub proof fn less_is_safe<K: Key + Copy + Owned>(bag: Bag<K>, id: ProposalId, amounts: [(K, Int)]) {
+  require bag.is_open(id)
+  claim if every pair in amounts {
+    bag.counts(pair.0) is not none and bag.is_held(id, pair.0, amounts)
+  } {
+    bag.is_safe_revision(id, amounts)
+  }
 }

@@ -303,10 +303,20 @@ pub fn Ledger.confirm_part(edit self, id: ProposalId, part: Changes<K>) {
     }
   }
 
-  edit left = @open[id]
+  var left = @open.swap_remove(id) else never
+  spec whole = left
+  prove every key, amount in part {
+    amount == 0 or (whole.has(key) and @tallies[key].holds.has(id))
+  }
+
   for key, amount in part {
     invariant every each: K { @tallies.has(each) == (old @tallies).has(each) }
-    invariant every each: K { left.has(each) == (old @open)[id].has(each) }
+    invariant every each: K {
+      left.has(each) == whole.has(each)
+        and (left.get(each) else 0)
+          == (whole.get(each) else 0) - if _rest.has(each) { 0 } else { part.get(each) else 0 }
+    }
+
     invariant every each, before in old @tallies {
       if (part.get(each) else 0) != 0 and not _rest.has(each) {
         @tallies[each].is_after_part(before, id, part[each])
@@ -315,13 +325,14 @@ pub fn Ledger.confirm_part(edit self, id: ProposalId, part: Changes<K>) {
       }
     }
 
-    invariant every each, held in left { @tallies[each].holds.get(id) == held }
-
     // A part may list a key that the proposal doesn't name, with a total of 0.
     if amount == 0 { continue }
     @tallies[key].confirm_part(id, amount)
     left[key] -= amount
   }
+
+  prove every key, held in left { @tallies.has(key) and @tallies[key].holds.get(id) == held }
+  @open[id] = left
 }
 
 pub spec fn Ledger.has_same_keys(self, before: Ledger<K>) -> Bool {
@@ -355,6 +366,21 @@ pub spec fn Ledger.has_set_aside(self, before: Ledger<K>, changes: Changes<K>) -
     @tallies[key].limits == earlier.limits
       and @tallies[key].lowest == earlier.lowest + min(amount, 0)
       and @tallies[key].highest == earlier.highest + max(amount, 0)
+  }
+}
+
+// Leaving out a proposal that isn't open makes no difference.
+pub proof fn doubt_is_real<K: Key + Copy + Owned>(
+  ledger: Ledger<K>,
+  id: ProposalId,
+  changes: Changes<K>,
+) {
+  require not ledger.open.has(id) and ledger.has_keys_of(changes)
+  require ledger.has_fit(changes, :doubtful, id) and not ledger.has_fit(changes, :hopeless, id)
+  claim ledger.is_in_doubt(changes)
+
+  prove every key, amount in changes {
+    ledger.tallies[key].fit(amount, without: id) == ledger.tallies[key].fit(amount)
   }
 }
 

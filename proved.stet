@@ -8,11 +8,24 @@ pub type Call =
   | propose(List<(Text, Int)>)
   | confirm(ProposalId)
   | cancel(ProposalId)
+  | revise(ProposalId, List<(Text, Int)>)
+  | confirm_part(ProposalId, List<(Text, Int)>)
+
+fn Call.is_about(self, id: ProposalId) -> Bool {
+  match self {
+    :add_key(_, _, _) | :propose(_) => false
+    :confirm(named) | :cancel(named) | :revise(named, _) | :confirm_part(named, _) => named == id
+  }
+}
 
 fn make(edit bag: Bag<Text>, call: Call) {
   claim every id: ProposalId {
-    if (old bag).is_open(id) and call != :confirm(id) and call != :cancel(id) {
-      bag.is_open(id) and every key: Text { bag.amount(id, key) == (old bag).amount(id, key) }
+    if (old bag).is_open(id) and call != :confirm(id) and call != :cancel(id) { bag.is_open(id) }
+  }
+
+  claim every id: ProposalId {
+    if (old bag).is_open(id) and not call.is_about(id) {
+      every key: Text { bag.amount(id, key) == (old bag).amount(id, key) }
     }
   }
 
@@ -21,11 +34,13 @@ fn make(edit bag: Bag<Text>, call: Call) {
     :propose(amounts) => _ = bag.propose(amounts) catch _ { return }
     :confirm(id) => _ = bag.confirm(id) catch _ { return }
     :cancel(id) => _ = bag.cancel(id) catch _ { return }
+    :revise(id, amounts) => _ = bag.revise(id, amounts) catch _ { return }
+    :confirm_part(id, amounts) => _ = bag.confirm_part(id, amounts) catch _ { return }
   }
 }
 
-// Whatever else is done meanwhile, an accepted proposal can be confirmed. That changes each count
-// by the amount that was proposed, and leaves it within its limits.
+// Whatever is done meanwhile to other proposals, an accepted one can be confirmed. That changes
+// each count by the amount that was proposed, and leaves it within its limits.
 pub fn acceptance_is_honored(
   edit bag: Bag<Text>,
   amounts: [(Text, Int)],
@@ -39,7 +54,7 @@ pub fn acceptance_is_honored(
   for call in calls {
     invariant bag.is_open(id) and bag.amount(id, key) == ledger.total_for(key, amounts)
 
-    if call != :confirm(id) and call != :cancel(id) { make(edit bag, call) }
+    if not call.is_about(id) { make(edit bag, call) }
   }
 
   before = bag.counts(key)
@@ -51,6 +66,87 @@ pub fn acceptance_is_honored(
         and counts.count == earlier.count + ledger.total_for(key, amounts)
         and limits.min <= counts.count <= limits.max
     }
+  )
+}
+
+// Whatever is done meanwhile, short of settling it, any part of what an open proposal has left can
+// be confirmed, and then the rest can.
+pub fn what_is_left_can_be_confirmed(
+  edit bag: Bag<Text>,
+  id: ProposalId,
+  calls: [Call],
+  part: [(Text, Int)],
+) -> ProofOnly<Bool> {
+  proved require bag.is_open(id)
+  claim succeeds and result
+
+  for call in calls {
+    invariant bag.is_open(id)
+
+    if call != :confirm(id) and call != :cancel(id) { make(edit bag, call) }
+  }
+
+  spec is_held = every pair in part {
+    bag.counts(pair.0) is not none and bag.is_held(id, pair.0, part)
+  }
+
+  _ = bag.confirm_part(id, part) catch _ { return proof_only(not is_held) }
+  _ = bag.confirm(id)
+  proof_only(is_held)
+}
+
+// Nothing is applied twice, or lost. Whatever parts are tried, and whatever is done to other
+// proposals between them, they and the last confirmation change a count by just what was left.
+pub fn parts_add_up(
+  edit bag: Bag<Text>,
+  id: ProposalId,
+  calls: [Call],
+  key: Text,
+) -> ProofOnly<Bool> {
+  proved require bag.is_open(id)
+  claim succeeds and result
+
+  spec whole = bag.amount(id, key)
+  spec var applied = 0
+  for call in calls {
+    invariant bag.is_open(id) and applied + bag.amount(id, key) == whole
+
+    if call is :confirm_part(_, part) and call.is_about(id) {
+      spec before = bag.counts(key)?.count else 0
+      _ = bag.confirm_part(id, part) catch _ { continue }
+      spec applied += (bag.counts(key)?.count else 0) - before
+    } else if not call.is_about(id) {
+      make(edit bag, call)
+    }
+  }
+
+  spec last = bag.counts(key)?.count else 0
+  _ = bag.confirm(id)
+  proof_only(applied + (bag.counts(key)?.count else 0) - last == whole)
+}
+
+// An open proposal that asks to revise ends up open, with what it asked for or with what it had.
+// If it asks for less, it gets what it asked for.
+pub fn revising_loses_nothing(
+  edit bag: Bag<Text>,
+  id: ProposalId,
+  amounts: [(Text, Int)],
+  key: Text,
+) -> ProofOnly<Bool> {
+  proved require bag.is_open(id)
+  claim result
+
+  spec had = bag.amount(id, key)
+  spec is_less = every pair in amounts {
+    bag.counts(pair.0) is not none and bag.is_held(id, pair.0, amounts)
+  }
+
+  proof escrow.less_is_safe(bag, id, amounts)
+  is_accepted = (bag.revise(id, amounts) is :accepted(_)) catch _ { false }
+  proof_only(
+    bag.is_open(id)
+      and (is_accepted or not is_less)
+      and bag.amount(id, key) == if is_accepted { ledger.total_for(key, amounts) } else { had }
   )
 }
 
@@ -74,18 +170,19 @@ pub fn settling_is_final(
   false
 }
 
-// A proposal that's waiting isn't decided by settling one that it wasn't told about.
+// A proposal that's waiting isn't decided by settling, revising or partly confirming one that it
+// wasn't told about.
 pub fn only_named_proposals_matter(
   edit bag: Bag<Text>,
   id: ProposalId,
   other: ProposalId,
-  is_confirmed: Bool,
+  call: Call,
 ) -> Bool {
   claim result
 
   named = bag.waiting_on(id) else return true
-  if other == id or named.has(other) { return true }
-  make(edit bag, if is_confirmed { :confirm(other) } else { :cancel(other) })
+  if other == id or named.has(other) or not call.is_about(other) { return true }
+  make(edit bag, call)
   bag.is_waiting(id)
 }
 

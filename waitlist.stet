@@ -111,6 +111,15 @@ pub fn Waitlist.remove(edit self, id: ProposalId) -> Changes<K> {
   changes
 }
 
+// The line is ordered by id, so the proposal keeps its place.
+pub fn Waitlist.revise(edit self, id: ProposalId, take changes: Changes<K>) {
+  proved require @proposals.has(id)
+  claim identical(@proposals.get(id), some(old changes)) and @has_other_proposals_of(old self, id)
+
+  _ = @remove(id)
+  @add(id, changes)
+}
+
 fn unlist<K: Key + Copy + Owned>(
   edit by_key: Map<K, Groups>,
   key: K,

@@ -27,9 +27,21 @@ fn is_passed_on<K: Key + Copy + Owned>(key: K) -> Bool {
   bag.cancel(ann) == [:admitted(bob)] and bag.confirm(bob).is_empty()
 }
 
+fn is_edited<K: Key + Copy + Owned>(key: K) -> Bool {
+  var bag = Bag<K>.new()
+  bag.add_key(key, 3)
+  :accepted(ann) = bag.propose([(key, -3)]) else return false
+  :undecided(bob, _) = bag.propose([(key, -1)]) else return false
+  bag.revise(ann, [(key, -2)]) == :accepted([:admitted(bob)])
+    and bag.confirm_part(ann, [(key, -1)]).is_empty()
+    and bag.remaining(ann) == some([(key, -1)])
+}
+
+fn works<K: Key + Copy + Owned>(key: K) -> Bool { is_passed_on(key) and is_edited(key) }
+
 fn main() {
-  Console.print("{is_passed_on(Seat { row: 7, name: "aisle" })}")
-  Console.print("{is_passed_on(Moment.from_ms(0))} {is_passed_on(ProposalId { number: 1 })}")
+  Console.print("{works(Seat { row: 7, name: "aisle" })}")
+  Console.print("{works(Moment.from_ms(0))} {works(ProposalId { number: 1 })}")
 }
 STET
 
