@@ -38,9 +38,34 @@ fn is_large_ring_conserved(keys: Int, count: Int) -> Bool {
   true
 }
 
+// In this ring, each proposal is revised to half, and is confirmed a key at a time.
+fn is_edited_ring_conserved(keys: Int, count: Int) -> Bool {
+  var bag = Bag<Int>.new(), open = List<ProposalId>()
+  for key in 0..keys { bag.add_key(key, 2 * count) }
+  for at in 0..keys * count {
+    :accepted(id) = bag.propose([(at % keys, -2), ((at + 1) % keys, 2)]) else return false
+    open.push(id)
+  }
+
+  for at, id in open {
+    (from, to) = (at % keys, (at + 1) % keys)
+    if bag.revise(id, [(to, 1), (from, -1)]) != :accepted([]) { return false }
+    _ = bag.confirm_part(id, [(from, -1)])
+    if bag.remaining(id) != some([(to, 1)]) { return false }
+  }
+
+  for id in open { _ = bag.confirm(id) }
+  for key in 0..keys {
+    if bag.counts(key) != exactly(2 * count) { return false }
+  }
+
+  true
+}
+
 fn exactly(count: Int) -> Counts { Counts { lowest: count, count, highest: count } }
 
 fn main() {
   if not is_long_queue_served_in_order(10_000) { panic("the queue wasn't served in order") }
   if not is_large_ring_conserved(100_000, 10) { panic("the ring's counts went wrong") }
+  if not is_edited_ring_conserved(100_000, 10) { panic("the edited ring's counts went wrong") }
 }
