@@ -44,10 +44,7 @@ None.
 - A waiting addition doesn't count. A withdrawal that needs one is impossible, or is refused in its
   turn, even if that addition is admitted just after it.
 - One key's queue may take quadratic time to drain.
-- A revision replaces all that a proposal has left, in one step, and may add keys, drop keys or
-  change signs. The proposal keeps its id and its age, and is never among the call's decisions.
-- A revision that's impossible changes nothing. One that's in doubt is "not now" for an open
-  proposal, and isn't kept. A waiting proposal waits with the new amounts, in its old place in line.
+- A revision may add keys, drop keys or change signs. The proposal keeps its id, and so its age.
 - In a part, each key's total must lie between 0 and what the proposal has left for it, inclusive.
   The proposal stays open, even with nothing left, until it's confirmed or canceled.
 - A revision or a part that fails changes nothing, and gives the first of these that applies: the

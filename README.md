@@ -40,38 +40,86 @@ not enough kettles
 ```
 demo/main.stet is a longer example, which `stet run demo/main.stet` runs.
 
+When a cart is edited, or a delivery comes short, there's no need to cancel and propose again:
+
+```stet
+import local/escrow { Bag }
+
+fn main() {
+  var stock = Bag<Text>.new()
+  stock.add_key("mugs", 4)
+  :accepted(cart) = stock.propose([("mugs", -3)]) else return
+  :accepted(delivery) = stock.propose([("mugs", 10)]) else return
+  :undecided(order, _) = stock.propose([("mugs", -8)]) else return
+
+  // The cart goes down to 2 mugs, and nobody can take them in between.
+  match stock.revise(cart, [("mugs", -2)]) {
+    :accepted(decisions) => Console.print("revised, with {decisions.size} decided")
+    :not_now(others) => Console.print("unchanged, so ask again after {others.map(o => o.number)}")
+    :undecided(others) => Console.print("still waiting, on {others.map(o => o.number)}")
+    :impossible(keys) => Console.print("unchanged, with too few {keys.join(" or ")}")
+  }
+
+  // Only 6 mugs arrive, which is enough for the order.
+  if stock.confirm_part(delivery, [("mugs", 6)]) == [:admitted(order)] {
+    Console.print("the order is admitted")
+  }
+
+  for (key, amount) in stock.remaining(delivery) else [] {
+    Console.print("{amount} {key} are still to come")
+  }
+}
+```
+```text
+revised, with 0 decided
+the order is admitted
+4 mugs are still to come
+```
+
 ## Calls
 | Call | What it does |
 |-|-|
 | `Bag<K>.new()` | Makes an empty bag. A key can be a Text, a number or a type of your own. |
 | `add_key(key, count, limits)` | Starts counting a key. Fails with `:already_added` or `:outside_limits`. |
 | `propose(amounts)` | Answers a list of `(key, amount)`, where a withdrawal is negative. Fails with `UnknownKey`. |
-| `confirm(id)` | Applies an open proposal, and returns decisions. Fails with `:still_waiting` or `:unknown_proposal`. |
+| `revise(id, amounts)` | Asks to replace all that an open or waiting proposal has left, and returns a `Revision`. Fails with `:unknown_proposal` or `UnknownKey`. |
+| `confirm_part(id, amounts)` | Applies some of what an open proposal has left, and returns decisions. The proposal stays open. Fails with `:unknown_proposal`, `:still_waiting`, `UnknownKey` or `NotHeld`. |
+| `confirm(id)` | Applies all that an open proposal has left, and returns decisions. Fails with `:still_waiting` or `:unknown_proposal`. |
 | `cancel(id)` | Drops an open or waiting proposal, and returns decisions. Fails with `:unknown_proposal`. |
 | `counts(key)`, `limits(key)` | Return a key's `lowest`, `count` and `highest`, and its `min` and `max`. |
 | `is_open(id)`, `is_waiting(id)` | Say where a proposal stands. Both are false once it's settled or refused. |
+| `remaining(id)` | Returns the `(key, total)` pairs that an open or waiting proposal has left, or none. A total is an i128, since a key's amounts may add up to more than an Int holds. |
 | `waiting_on(id)` | Returns the open proposals that a waiting one depends on now. |
 
 | Answer | What it means |
 |-|-|
 | `:accepted(id)` | It fits however the open proposals end. It's open until you confirm or cancel it. |
-| `:undecided(id, deciders)` | That depends on the open proposals in `deciders`. It waits, and holds nothing, until a later `confirm` or `cancel` returns `:admitted(id)` or `:refused(id, keys)`. Cancel it if you won't wait. |
+| `:undecided(id, deciders)` | That depends on the open proposals in `deciders`. It waits, and holds nothing, until a later call returns `:admitted(id)` or `:refused(id, keys)`. Cancel it if you won't wait. |
 | `:impossible(keys)` | Each of these keys would leave its limits however the open proposals end. Nothing is kept. |
+
+| Revision | What it means |
+|-|-|
+| `:accepted(decisions)` | It fits however the other open proposals end. The proposal is open with the new amounts, and the decisions are about others that were waiting. |
+| `:not_now(deciders)` | That depends on the open proposals in `deciders`. The proposal stays open with its old amounts. The request isn't kept, so ask again if you still want it. |
+| `:undecided(deciders)` | The same doubt, for a proposal that was waiting. It waits with the new amounts, in its old place in line. |
+| `:impossible(keys)` | Each of these keys would leave its limits however the others end. Nothing changes. |
 
 An admitted proposal is open like any other, so it still has to be confirmed or canceled. A waiting
 proposal doesn't hold up later ones that are safe. Those can make it depend on proposals that its
-answer didn't name, so read the decisions from every `confirm` and `cancel`. Use an id only with the
-bag that gave it out. NOTES.md has the finer rules.
+answer didn't name, so read the decisions from every `confirm`, `confirm_part`, `cancel` and
+accepted `revise`. Use an id only with the bag that gave it out. NOTES.md has the finer rules.
 
 A bag is a plain value in memory, with no clock or lock.
 
 ## Speed
-A call takes time for each key of its proposal. A million proposals over 100,000 keys took four
-seconds. Waiting costs more, in two ways:
+A call takes time for each key of its proposal, or of just the part for `confirm_part`. A million
+proposals over 100,000 keys took four seconds. Waiting costs more, in two ways:
 
-- An undecided answer goes through the proposals that are open on the keys where it's in doubt.
-- A settlement judges again, on all of their keys, the waiting proposals that ask for over half of
-  the sure room in a key that it changes. Sharing a key that has plenty to spare costs nothing.
+- An undecided or "not now" answer goes through the proposals that are open on the keys where it's
+  in doubt.
+- A settlement or a part judges again, on all of their keys, the waiting proposals that ask for over
+  half of the sure room in a key that it changes. An accepted revision does that for each key that
+  the proposal held. Sharing a key that has plenty to spare costs nothing.
 
 So a queue for one key takes quadratic time to drain: under a second for 10,000 proposals, and 12
 seconds for 40,000. One proposal that waits on that many keys, settled one by one, takes as long.
@@ -86,38 +134,50 @@ about several calls are in proved.stet.
 - **Answers.** A proposal is accepted exactly when each key's total fits however the open proposals
   end, and is then held in all of its keys. It's impossible exactly when some key's total fits after
   none of those outcomes, and it's told of just those keys. Unless it's accepted, it holds nothing.
-- **Confirming.** Whatever is done meanwhile, confirming an accepted proposal succeeds, and changes
-  each count by just what was proposed. It can't be confirmed again, or after it's canceled. No
-  other call changes a count.
-- **Waiting.** `confirm` and `cancel` give each waiting proposal the answer that a new one would get
-  once the earlier ones had had their turns, with the same keys in a refusal. None is left waiting
-  once it can be decided. Each that's decided is reported once, in arrival order.
+- **Revising.** A revision is judged by the same rule, with the proposal's own amounts taken out of
+  the lowest and highest counts. If it's accepted, it fits however the other open proposals end, and
+  a key that it's told is impossible fits after none of those outcomes. An open proposal ends up
+  open, with just what it asked for if that's accepted, and otherwise with what it had. Asking for
+  less is always accepted. Only a waiting proposal is answered undecided, and it then waits with the
+  new amounts. "Not now" and impossible change nothing.
+- **Confirming.** Whatever is done meanwhile, short of settling it, confirming what an open proposal
+  has left succeeds, and so does confirming any part of that. Each count changes by just that much.
+  Unless the proposal is revised, its parts and its confirmation add up to what was proposed. It
+  can't be confirmed again, or after it's canceled. No other call changes a count.
+- **Reading back.** `remaining` gives each key for which an open or waiting proposal has something
+  left, once, with its exact total. For any other id it gives none.
+- **Waiting.** `confirm`, `confirm_part`, `cancel` and an accepted `revise` give each waiting
+  proposal the answer that a new one would get once the earlier ones had had their turns, with the
+  same keys in a refusal. None is left waiting once it can be decided. Each that's decided is
+  reported once, in arrival order, and a revised proposal isn't among its own call's decisions.
 - **Fairness.** Each key in a refusal would really leave its limits, from its count as it stands. If
-  a call admits a waiting proposal, it admits every earlier waiting one whose amount for each key is
-  between 0 and its own. A new proposal may still pass a waiting one, and nothing says that a wait
-  will end.
-- **Who matters.** An undecided proposal names just the open ones that change a key on which it's in
-  doubt, oldest first, and there is always at least one. Settling another proposal that `waiting_on`
-  doesn't name leaves it waiting.
-- **Failures.** A call that fails changes nothing, and gives the right reason. `UnknownKey` has the
-  position of the first key that hasn't been added.
+  a call's decisions admit a waiting proposal, they admit every earlier waiting one whose amount for
+  each key is between 0 and its own. A new proposal or a revision may still pass a waiting one, and
+  nothing says that a wait will end.
+- **Who matters.** An undecided or "not now" answer names just the other open proposals that change
+  a key on which it's in doubt, oldest first, and there is always at least one. Settling, revising
+  or partly confirming another proposal that `waiting_on` doesn't name leaves a waiting one waiting.
+- **Failures.** A call that fails changes nothing, and gives the first reason that applies.
+  `UnknownKey` has the position of the first key that hasn't been added, and `NotHeld` the first
+  position of a key whose total isn't held.
 - **Panics.** Every call ends, and none panics, except `propose` once the bag has given out all of
   its 2^63 - 2 ids. That's checked at run time, and is the one call of `panic` that `stet add`
   reports. Running out of memory isn't covered.
 
 The claims on the calls are checked for Text and Int keys, and the laws in proved.stet for Text. The
-three lemmas in escrow.stet that relate the lowest and highest counts to every mix of outcomes are
-checked for Int. Other types of key use the same code. A project that adds the package proves some
-of its inner claims again for each type of key that it uses, which takes 10 to 15 seconds a type the
-first time.
+four lemmas in escrow.stet that relate counts and answers to every mix of outcomes are checked for
+Int. Other types of key use the same code. A project that adds the package proves some of its inner
+claims again for each type of key that it uses, which takes 10 to 20 seconds a type the first time.
 
 ## What's only tested
 - The keys in an impossible answer or a refusal come once each, in the order that they were listed.
+  `remaining` gives its keys in the order that the proposal's current list first named them.
 - The rules above hold for other types of key. tests/model.tests uses a variant, and compares the
   bag with a model that lists every outcome of the open proposals. It adds keys along the way, and
   tries amounts and limits up to the ends of an Int. test/importer.sh adds the package to a new
   project, and proves it there for three more types. tests/keys.tests tries optionals, tuples, lists
   and decimals.
-- test/large.stet checks the answers for a million proposals, and for a queue of 10,000. The times
-  above were measured by hand.
-- test/bystanders.stet checks that settling stays quick while 200,000 proposals wait on other keys.
+- test/large.stet checks the answers for a million proposals, revisions and parts, and for a queue
+  of 10,000. The times above were measured by hand.
+- test/bystanders.stet checks that settlements, revisions and parts stay quick while 200,000
+  proposals wait on other keys.
