@@ -733,7 +733,6 @@ pub proof fn revisions_are_true_of_every_mix<K: Key + Copy + Owned>(
     if limits.min <= end <= limits.max { fit != :hopeless } else { fit != :certain }
   }
 
-  every_mix_is_within_limits(bag, key, confirmed)
   if bag.is_open(id) { every_mix_is_within_limits(bag, key, confirmed + [id]) }
 }
 

@@ -379,6 +379,7 @@ pub proof fn doubt_is_real<K: Key + Copy + Owned>(
   require ledger.has_fit(changes, :doubtful, id) and not ledger.has_fit(changes, :hopeless, id)
   claim ledger.is_in_doubt(changes)
 
+  // It holds nothing in any key.
   prove every key, amount in changes {
     ledger.tallies[key].fit(amount, without: id) == ledger.tallies[key].fit(amount)
   }
