@@ -1,10 +1,14 @@
 # Notes
 
 ## Open questions about the spec
-None.
+- What should a change of limits do when the count is inside the new limits, but open proposals
+  could take it outside them? The ticket names only two failures, and this is neither. But making
+  the change would break rule 1 or rule 2, so for now it fails with `:not_now`, and isn't kept. So a
+  key that's always busy may not get narrower limits until the caller stops proposing, or cancels.
 
 ## Rules that must always hold
-1. No count leaves its limits, under any mix of revisions, parts, confirmations and cancellations.
+1. No count leaves its limits, under any mix of revisions, parts, confirmations, cancellations and
+   changes of limits.
 2. Confirming what an open proposal has left, or any part of it, never fails. It changes each count
    by just that much, and nothing else changes a count. Nothing is applied twice, and neither
    canceling nor revising undoes a confirmed part.
@@ -12,21 +16,29 @@ None.
 4. The lowest and highest counts are the ones that a key could really reach.
 5. A proposal or a revision that's safe is accepted, and one that could still fit isn't called
    impossible. A revision is judged as a new proposal would be, with its own old amounts left out.
-6. Waiting proposals are reconsidered in arrival order, after each settlement, part or accepted
-   revision. None is lost, or left waiting once it can be decided.
+6. Waiting proposals are reconsidered in arrival order, after each settlement, part, accepted
+   revision or change of limits. None is lost, or left waiting once it can be decided.
 7. `waiting_on` names every open proposal that could decide a waiting one by being settled, revised
    or partly confirmed next. An undecided answer has that list as it was then, and later calls can
    add to it.
 8. A waiting proposal is judged by the same rule as a new one. It isn't refused if it fits the
    confirmed counts, or passed over for a later waiting one that asks for as much.
-9. A settlement, a revision or a part isn't slowed by waiting proposals that have plenty of room in
-   its keys.
+9. A settlement, a revision, a part or a change of limits isn't slowed by waiting proposals that
+   have plenty of room in its keys. A change of limits isn't slowed by the number of other keys.
 10. An open proposal never loses what it holds by asking to revise. Asking for less, with each key
     between 0 and what's left, is always accepted.
+11. Changing a key's limits never changes a confirmed count, another key's limits or what an open
+    proposal has left. A change that fails leaves the bag just as it was.
 
 ## Other rules
-- Both limits are inclusive, and either may be negative. A key can't be removed, and its limits
-  can't be changed. For a quota that changes, count what's free and propose changes to that.
+- Both limits are inclusive, and either may be negative. A key can't be removed.
+- A change of limits replaces both at once, and uses no id. Giving a key the limits that it has
+  succeeds, and changes nothing.
+- A change of limits that fails gives the first of these that applies: the key hasn't been added;
+  its count is outside the new limits; its lowest or highest count is. The last names all the open
+  proposals that change the key, in either direction.
+- A waiting proposal never stops a change of limits. If the new limits put it out of reach, it's
+  refused, and changing them back doesn't bring it back.
 - Adding a key again fails with `:already_added`, even if the count is outside the limits too.
 - If a proposal, a revision or a part lists a key more than once, only the total counts. An empty
   list is allowed, and so is a total of 0, whose key doesn't make a proposal matter to others.
