@@ -1,5 +1,5 @@
 // Reconsiders the waiting proposals after an open one has been settled, revised or partly
-// confirmed.
+// confirmed, or a key's limits have changed.
 
 part proofs/admission
 

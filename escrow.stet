@@ -56,6 +56,14 @@ pub data NotHeld { position: Int }
 pub type AddKeyError = already_added | outside_limits
 pub type SettleError = unknown_proposal | still_waiting
 
+pub type SetLimitsError =
+  | unknown_key
+  // The confirmed count is outside the new limits.
+  | count_outside
+  // The count is inside them, but open proposals could take it outside. These are the ones that
+  // change the key, oldest first.
+  | not_now(List<ProposalId>)
+
 pub type Bag<K: Key + Copy + Owned> { ledger: Ledger<K>, waitlist: Waitlist<K>, next_number: Int }
   claim every id, _ in @ledger.open { id.number < @next_number }
   claim every id, _ in @waitlist.proposals { id.number < @next_number and not @ledger.open.has(id) }
@@ -102,6 +110,54 @@ pub fn Bag.add_key(edit self, key: K, count: Int, limits: Limits = Limits {}) fa
   if @ledger.tallies.has(key) { fail :already_added }
   first = Tally.of(count, limits) else fail :outside_limits
   @ledger.add_key(key, first)
+}
+
+// Replaces both of a key's limits, so long as every open proposal can still be confirmed. Returns
+// decisions as `confirm` does, since the new limits may admit or refuse waiting proposals.
+pub fn Bag.set_limits(edit self, key: K, limits: Limits) -> List<Decision<K>> fails SetLimitsError {
+  claim never panics
+  claim terminates
+  claim match (old self).counts(key) {
+    none => fails :unknown_key
+    some(counts) => if not limits.min <= counts.count <= limits.max {
+      fails :count_outside
+    } else if counts.lowest < limits.min or limits.max < counts.highest {
+      fails :not_now(_)
+    } else {
+      succeeds
+    }
+  }
+
+  claim if fails :not_now(open) {
+    not open.is_empty()
+      and ids.is_oldest_first(open)
+      and every id: ProposalId { open.has(id) == (@is_open(id) and @amount(id, key) != 0) }
+  }
+
+  claim if fails { identical(self, old self) }
+  claim if (old self).limits(key) == limits {
+    succeeds and result.is_empty() and identical(self, old self)
+  }
+
+  claim if succeeds {
+    @has_new_limits(old self, key, limits)
+      and @has_reconsidered(old self, result)
+      and @has_wronged_nobody(old self, result)
+  }
+
+  found = @ledger.tallies.get(key) else fail :unknown_key
+  if not limits.min <= found.count <= limits.max { fail :count_outside }
+  if not found.stays_within(limits) { fail :not_now(ids.oldest_first(found.holders(none))) }
+  if limits == found.limits { return [] }
+
+  // A waiting proposal can only be decided if this key is no longer in doubt for it, or has become
+  // hopeless. No other is judged again, since it may name any number of other keys.
+  var candidates = @waitlist.with_fit(key, found, :doubtful)
+  @ledger.set_limits(key, limits)
+  changed = @ledger.tallies[key]
+  candidates.retain(id => changed.fit(@waitlist.proposals[id][key]) == :certain)
+  candidates.append(@waitlist.with_fit(key, changed, :hopeless))
+  admission.reconsider(edit @ledger, edit @waitlist, ids.oldest_first(candidates))
 }
 
 // Returns none for a key that hasn't been added.
@@ -587,14 +643,26 @@ spec fn Bag.has_revised(self, before: Bag<K>, id: ProposalId, amounts: [(K, Int)
     and @has_kept_others_open(before, id)
 }
 
+// Whether a key has these limits, and the counts, the other keys' limits and the proposals that
+// were open are as they were.
+spec fn Bag.has_new_limits(self, before: Bag<K>, key: K, limits: Limits) -> Bool {
+  @limits(key) == limits
+    and @next_number == before.next_number
+    and @ledger.has_same_keys(before.ledger)
+    and (every each, earlier in before.ledger.tallies {
+      @ledger.tallies[each].count == earlier.count
+        and (each == key or @ledger.tallies[each].limits == earlier.limits)
+    })
+    and every id, changes in before.ledger.open { identical(@ledger.open.get(id), some(changes)) }
+}
+
 spec fn Bag.has_kept_others_open(self, before: Bag<K>, id: ProposalId) -> Bool {
   every other, changes in before.ledger.open {
     other == id or identical(@ledger.open.get(other), some(changes))
   }
 }
 
-// Whether the decisions report, in arrival order, just the proposals that stopped waiting when this
-// one changed, and each waiting proposal was judged in its turn as a new one would have been.
+// Whether the decisions report what became of the other waiting proposals when this one changed.
 spec fn Bag.has_reported(self, before: Bag<K>, id: ProposalId, decisions: [Decision<K>]) -> Bool {
   if before.is_waiting(id) {
     return decisions.is_empty()
@@ -603,6 +671,12 @@ spec fn Bag.has_reported(self, before: Bag<K>, id: ProposalId, decisions: [Decis
       and @waitlist.has_other_proposals_of(before.waitlist, id)
   }
 
+  @has_reconsidered(before, decisions)
+}
+
+// Whether the decisions report, in arrival order, just the proposals that stopped waiting, and each
+// waiting proposal was judged in its turn as a new one would have been.
+spec fn Bag.has_reconsidered(self, before: Bag<K>, decisions: [Decision<K>]) -> Bool {
   admission.is_in_arrival_order(decisions)
     and admission.is_account_of(decisions, before.ledger, before.waitlist, @ledger, @waitlist)
     and admission.is_judged_in_turn(decisions, before.waitlist, @ledger, @waitlist)

@@ -1,7 +1,7 @@
 // The tallies of all the keys, and the open proposals that hold amounts in them.
 
 import ./ids { ProposalId }
-import ./tally { Amount, Fit, Outcome, Tally }
+import ./tally { Amount, Fit, Limits, Outcome, Tally }
 
 must not panic
 
@@ -61,6 +61,17 @@ pub fn Ledger.add_key(edit self, key: K, take tally: Tally) {
   }
 
   @tallies[key] = tally
+}
+
+pub fn Ledger.set_limits(edit self, key: K, limits: Limits) {
+  proved require @tallies.has(key) and @tallies[key].stays_within(limits)
+  claim @has_same_keys(old self) and identical(@open, old @open)
+  claim @tallies[key].is_after_new_limits((old @tallies)[key], limits)
+  claim every other: K {
+    other == key or identical(@tallies.get(other), (old @tallies).get(other))
+  }
+
+  @tallies[key].set_limits(limits)
 }
 
 pub spec fn Ledger.has_keys_of(self, changes: Changes<K>) -> Bool {

@@ -1,5 +1,3 @@
-import ./tally { Limits }
-
 const order = ProposalId { number: 1 }
 
 // There are 5 nuts and 5 bolts, with room for 10 of each. An open order swaps 3 nuts for 2 bolts.

@@ -116,6 +116,18 @@ pub fn Tally.confirm_part(edit self, id: ProposalId, amount: Amount) {
   if amount < 0 { @highest = Int(amount + @highest) } else { @lowest = Int(amount + @lowest) }
 }
 
+// Whether the count would be within these limits however the open proposals were settled.
+pub fn Tally.stays_within(self, limits: Limits) -> Bool {
+  limits.min <= @lowest and @highest <= limits.max
+}
+
+pub fn Tally.set_limits(edit self, limits: Limits) {
+  proved require @stays_within(limits)
+  claim @is_after_new_limits(old self, limits)
+
+  @limits = limits
+}
+
 // Whether an amount is more than half of what this count is sure to have room for.
 pub spec fn Tally.is_tight_for(self, amount: Amount) -> Bool {
   @lowest + 2 * amount < @limits.min or @limits.max < @highest + 2 * amount
@@ -157,6 +169,14 @@ pub spec fn Tally.is_after_part(self, before: Tally, id: ProposalId, amount: Amo
     and @holds.has(id)
     and @holds[id] == held - amount
     and @has_other_holds_of(before, id)
+}
+
+pub spec fn Tally.is_after_new_limits(self, before: Tally, limits: Limits) -> Bool {
+  @count == before.count
+    and @limits == limits
+    and @lowest == before.lowest
+    and @highest == before.highest
+    and identical(@holds, before.holds)
 }
 
 spec fn Tally.has_other_holds_of(self, before: Tally, id: ProposalId) -> Bool {

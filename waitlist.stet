@@ -3,7 +3,7 @@
 
 import ./ids { ProposalId }
 import ./ledger { Changes, Ledger }
-import ./tally { Amount, Tally }
+import ./tally { Amount, Fit, Tally }
 
 must not panic
 
@@ -173,6 +173,14 @@ pub fn Waitlist.competing_with(self, changes: Changes<K>, ledger: Ledger<K>) -> 
   }
 
   ids.oldest_first(found)
+}
+
+// Returns the proposals whose amounts for a key are doubtful, or those whose amounts are hopeless.
+pub fn Waitlist.with_fit(self, key: K, tally: Tally, fit: Fit) -> List<ProposalId> {
+  proved require fit != :certain
+  claim every id: ProposalId { result.has(id) == (tally.fit(@amount(id, key)) == fit) }
+
+  @short_of(key, tally).filter(id => tally.fit(@proposals[id][key]) == fit)
 }
 
 // Returns the proposals whose rounded amounts might not fit a key.
