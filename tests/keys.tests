@@ -1,5 +1,5 @@
 // The proofs are checked for Text and Int keys. These are types of key that differ most from those.
-import escrow { Bag, NotHeld }
+import escrow { Bag, Limits, NotHeld }
 
 type Price = Decimal(2)
 type Product = single(Int) | kit(List<Product>)
@@ -17,6 +17,11 @@ fn expect_keys_are_told_apart<K: Key + Copy + Owned>(a: K, b: K) {
   expect bag.remaining(both) == some([(b, -1), (a, -1)])
   expect bag.cancel(both) == [:admitted(first)]
   expect bag.confirm(first) == [:refused(second, [a])]
+
+  _ = bag.propose([(b, -1)])
+  :undecided(third, _) = bag.propose([(b, -1)]) else panic("it may fit")
+  expect bag.set_limits(a, Limits { min: -1 }).is_empty()
+  expect bag.set_limits(b, Limits { min: -1 }) == [:admitted(third)]
 }
 
 test "a key of none is reported like any other" { expect_keys_are_told_apart<Int?>(none, some(0)) }

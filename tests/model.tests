@@ -1,5 +1,5 @@
 // Compares the bag with a model that lists every outcome of the open proposals, and that looks at
-// every waiting proposal after each change to an open one.
+// every waiting proposal after each change to an open one or to a limit.
 import escrow { Answer, Bag, Counts, Decision, Limits, NotHeld, ProposalId, Revision, UnknownKey }
 import random
 
@@ -196,6 +196,7 @@ type Step =
   | revise(u8, List<(Part, Amount)>)
   | revise_to_share(u8, Quarters)
   | add_key(Part, Amount, Amount, Amount)  // Its min, its count and its max.
+  | set_limits(Part, Amount, Amount)       // How far its min and its max are from the first ones.
 
 // Unlike a step, a call may have any Int in it.
 type Call =
@@ -205,6 +206,7 @@ type Call =
   | cancel(u8)
   | confirm_part(u8, Request)
   | revise(u8, Request)
+  | set_limits(Part, Limits)
 
 fn Step.call(self) -> Call {
   match self {
@@ -218,6 +220,8 @@ fn Step.call(self) -> Call {
     :revise(pick, all) => :revise(pick, :listed(all.map(((a, m)) => (a, Int(m)))))
     :revise_to_share(pick, quarters) => :revise(pick, :share(quarters))
     :add_key(part, low, count, high) => :add_key(part, count, Limits { min: low, max: high })
+    :set_limits(part, m, n) =>
+      :set_limits(part, Limits { min: limits_of(part).min + m, max: limits_of(part).max + n })
   }
 }
 
@@ -245,6 +249,7 @@ fn compare_call(edit bag: Bag<Part>, edit model: Model, call: Call) -> List<Deci
     :cancel(pick) => decisions = settle(edit bag, edit model, pick, false)
     :confirm_part(pick, request) => decisions = confirm_part(edit bag, edit model, pick, request)
     :revise(pick, request) => decisions = revise(edit bag, edit model, pick, request)
+    :set_limits(part, limits) => decisions = set_limits(edit bag, edit model, part, limits)
   }
 
   expect_same_state(bag, model)
@@ -261,6 +266,32 @@ fn add_key(edit bag: Bag<Part>, edit model: Model, part: Part, count: Int, limit
     model.limits[part] = limits
     model.state[Int(part)] = count
   }
+}
+
+fn set_limits(
+  edit bag: Bag<Part>,
+  edit model: Model,
+  part: Part,
+  limits: Limits,
+) -> List<Decision<Part>> {
+  var changed = copy model
+  changed.limits[part] = limits
+  if not model.limits.has(part) {
+    expect bag.set_limits(part, limits) fails :unknown_key
+  } else if not changed.is_within_limits(model.state, part) {
+    expect bag.set_limits(part, limits) fails :count_outside
+  } else if model.outcomes().any(state => not changed.is_within_limits(state, part)) {
+    changing = model.open.filter(proposal => total(part, proposal.amounts) != 0)
+    expect bag.set_limits(part, limits) fails :not_now(open)
+      and open == changing.map(proposal => proposal.id).sorted_by(id => id.number)
+  } else {
+    model = changed
+    decisions = bag.set_limits(part, limits)
+    expect decisions == model.reconsider()
+    return decisions
+  }
+
+  []
 }
 
 fn Model.first_unknown(self, amounts: [(Part, Int)]) -> Int? {
@@ -503,6 +534,49 @@ test "the bag agrees with the model over long runs of revisions, with and withou
   decisions = decisions_of_edits((turn, pick, request) => {
     if has_parts and turn % 2 == 0 { :confirm_part(pick, request) } else { :revise(pick, request) }
   })
+
+  expect decisions.count(decision => decision is :admitted(_)) >= 20
+  expect decisions.count(decision => decision is :refused(_, _)) >= 20
+}
+
+// Most of these are close to the counts that the part could reach, or at the ends of an Int.
+fn random_limits(edit rng: random.Rng, bag: Bag<Part>, is_wide: Bool) -> Call {
+  part = Part.all[rng.below(3)]
+  counts = bag.counts(part) else panic("the part was added")
+  (min, max) = if is_wide {
+    (
+      [least, least / 2, counts.lowest][rng.below(3)],
+      [most, most / 2, counts.highest][rng.below(3)],
+    )
+  } else {
+    (counts.lowest + 1 - rng.below(4), counts.highest - 1 + rng.below(4))
+  }
+
+  :set_limits(part, Limits { min, max })
+}
+
+test "the bag agrees with the model over long runs in which new limits admit and refuse many" {
+  is_wide = each(false, true)
+  var decisions = List<Decision<Part>>()
+  for seed in 0..100 {
+    var rng = random.new(seed), bag = Bag<Part>.new(), model = Model {}
+    keys = if is_wide { wide_keys() } else { narrow_keys(Part.all) }
+    for call in keys { _ = compare_call(edit bag, edit model, call) }
+    for turn in 1..=60 {
+      (pick, share) = (u8(rng.below(256)), Request.share(Quarters(rng.below(5))))
+      call: Call = match rng.below(8) {
+        0 => :revise(pick, share)
+        1 => :confirm_part(pick, share)
+        // The widest amounts seldom fit beside another, whatever the limits are.
+        2..=4 if is_wide => :propose([(Part.all[rng.below(3)], [least, most][rng.below(2)] / 4)])
+        else => random_call(edit rng, is_wide)
+      }
+
+      _ = compare_call(edit bag, edit model, call)
+      if turn % 3 != 0 { continue }  // This lets a queue build up.
+      decisions.append(compare_call(edit bag, edit model, random_limits(edit rng, bag, is_wide)))
+    }
+  }
 
   expect decisions.count(decision => decision is :admitted(_)) >= 20
   expect decisions.count(decision => decision is :refused(_, _)) >= 20
