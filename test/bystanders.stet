@@ -1,5 +1,6 @@
-// A settlement, a revision or a part shouldn't pay for the waiting proposals that don't depend on
-// it. Each case here takes under a second if it doesn't, and minutes if it does.
+// A settlement, a revision, a part or a change of limits shouldn't pay for the waiting proposals
+// that don't depend on it. Each case here takes under a second if it doesn't, and minutes if it
+// does.
 import escrow { Bag, Limits, ProposalId }
 
 const size = 200_000
@@ -91,6 +92,49 @@ fn parts_only_pay_for_their_own_keys() {
   }
 }
 
+// Each user has an upload waiting for a larger quota, and another open. All of them use the disk,
+// whose limits keep changing too.
+fn new_limits_only_pay_for_their_own_key() {
+  var bag = bag_with_a_disk(), uploads = List<ProposalId>()
+  for user in 0..size {
+    bag.add_key(user, 0, Limits { max: 1 })
+    amounts = [(user, 1), (disk, user + 1)]
+    _ = accepted(edit bag, amounts)
+    uploads.push(waiting(edit bag, amounts))
+  }
+
+  started = Clock.monotonic()
+  for user, upload in uploads {
+    if not bag.set_limits(disk, Limits { max: (3 - user % 2) * plenty }).is_empty() {
+      panic("the uploads should wait")
+    }
+
+    if bag.set_limits(user, Limits { max: 2 }) != [:admitted(upload)] {
+      panic("the larger quota didn't admit the upload")
+    }
+
+    if Clock.monotonic() - started > time_limit { panic("the quotas took too long to change") }
+  }
+}
+
+// A plan names a great many keys, and waits for a quota that grows a little at a time.
+fn a_quota_creeps_up_on_a_large_plan() {
+  var bag = Bag<Int>.new()
+  for key in 0..size { bag.add_key(key, 0, Limits { max: size }) }
+  _ = accepted(edit bag, [(0, size)])
+  plan = waiting(edit bag, List.filled_by(size, key => (key, size)))
+
+  started = Clock.monotonic()
+  for max in size..2 * size {
+    if not bag.set_limits(0, Limits { max }).is_empty() { panic("the plan should wait") }
+    if Clock.monotonic() - started > time_limit { panic("the quota took too long to grow") }
+  }
+
+  if bag.set_limits(0, Limits { max: 2 * size }) != [:admitted(plan)] {
+    panic("the plan wasn't admitted")
+  }
+}
+
 fn accepted(edit bag: Bag<Int>, amounts: [(Int, Int)]) -> ProposalId {
   :accepted(id) = bag.propose(amounts) else panic("the proposal should have been accepted")
   id
@@ -108,4 +152,6 @@ fn main() {
 
   work_passes_a_large_plan()
   parts_only_pay_for_their_own_keys()
+  new_limits_only_pay_for_their_own_key()
+  a_quota_creeps_up_on_a_large_plan()
 }

@@ -1,5 +1,5 @@
 // Runs the sizes that README.md gives times for, which no generated test comes near.
-import escrow { Bag, Counts, ProposalId }
+import escrow { Bag, Counts, Decision, Limits, ProposalId }
 
 // Everyone queues for one ticket, and each gives it up in turn.
 fn is_long_queue_served_in_order(size: Int) -> Bool {
@@ -62,10 +62,25 @@ fn is_edited_ring_conserved(keys: Int, count: Int) -> Bool {
   true
 }
 
+// Everyone asks for a seat in a hall that may be full, and one change of limits decides them all.
+fn is_crowd_decided_by_new_limits(size: Int) -> Bool {
+  var bag = Bag<Text>.new(), crowd = List<ProposalId>()
+  bag.add_key("seats", 0, Limits { max: 1 })
+  :accepted(_) = bag.propose([("seats", 1)]) else return false
+  for _ in 0..size {
+    :undecided(id, _) = bag.propose([("seats", 1)]) else return false
+    crowd.push(id)
+  }
+
+  bag.set_limits("seats", Limits { max: size + 1 }) == crowd.map(id => Decision<Text>.admitted(id))
+    and bag.counts("seats") == Counts { lowest: 0, count: 0, highest: size + 1 }
+}
+
 fn exactly(count: Int) -> Counts { Counts { lowest: count, count, highest: count } }
 
 fn main() {
   if not is_long_queue_served_in_order(10_000) { panic("the queue wasn't served in order") }
   if not is_large_ring_conserved(100_000, 10) { panic("the ring's counts went wrong") }
   if not is_edited_ring_conserved(100_000, 10) { panic("the edited ring's counts went wrong") }
+  if not is_crowd_decided_by_new_limits(1_000_000) { panic("the crowd wasn't admitted in order") }
 }
