@@ -64,6 +64,17 @@ pub type SetLimitsError =
   // change the key, oldest first.
   | not_now(List<ProposalId>)
 
+// Without this, a log could only show the type's name, since one case holds a list.
+SetLimitsError is Shown {
+  fn text(self) -> LogLine {
+    match self {
+      :unknown_key => "the key hasn't been added"
+      :count_outside => "the count is outside the new limits"
+      :not_now(_) => "open proposals could take the count outside the new limits"
+    }
+  }
+}
+
 pub type Bag<K: Key + Copy + Owned> { ledger: Ledger<K>, waitlist: Waitlist<K>, next_number: Int }
   claim every id, _ in @ledger.open { id.number < @next_number }
   claim every id, _ in @waitlist.proposals { id.number < @next_number and not @ledger.open.has(id) }

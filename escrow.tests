@@ -542,6 +542,13 @@ test "limits can't shut out a count that open proposals could reach" {
   expect bag.confirm(sale).is_empty() and bag.range("nuts") == (2, 2, 2)
 }
 
+test "each failure to change limits has its own message" {
+  expect "{SetLimitsError.unknown_key}" == "the key hasn't been added"
+  expect "{SetLimitsError.count_outside}" == "the count is outside the new limits"
+  expect "{SetLimitsError.not_now([])}"
+    == "open proposals could take the count outside the new limits"
+}
+
 test "wider limits admit waiting proposals in arrival order, as far as the room goes" {
   var bag = hardware()
   ann = bag.accepted([("nuts", 5)])
