@@ -10,10 +10,11 @@ pub type Call =
   | cancel(ProposalId)
   | revise(ProposalId, List<(Text, Int)>)
   | confirm_part(ProposalId, List<(Text, Int)>)
+  | set_limits(Text, Limits)
 
 fn Call.is_about(self, id: ProposalId) -> Bool {
   match self {
-    :add_key(_, _, _) | :propose(_) => false
+    :add_key(_, _, _) | :propose(_) | :set_limits(_, _) => false
     :confirm(named) | :cancel(named) | :revise(named, _) | :confirm_part(named, _) => named == id
   }
 }
@@ -36,11 +37,12 @@ fn make(edit bag: Bag<Text>, call: Call) {
     :cancel(id) => _ = bag.cancel(id) catch _ { return }
     :revise(id, amounts) => _ = bag.revise(id, amounts) catch _ { return }
     :confirm_part(id, amounts) => _ = bag.confirm_part(id, amounts) catch _ { return }
+    :set_limits(key, limits) => _ = bag.set_limits(key, limits) catch _ { return }
   }
 }
 
-// Whatever is done meanwhile to other proposals, an accepted one can be confirmed. That changes
-// each count by the amount that was proposed, and leaves it within its limits.
+// Whatever is done meanwhile to limits or to other proposals, an accepted one can be confirmed.
+// That changes each count by the amount that was proposed, and leaves it within its limits.
 pub fn acceptance_is_honored(
   edit bag: Bag<Text>,
   amounts: [(Text, Int)],
@@ -148,6 +150,21 @@ pub fn revising_loses_nothing(
       and (is_accepted or not is_less)
       and bag.amount(id, key) == if is_accepted { ledger.total_for(key, amounts) } else { had }
   )
+}
+
+// Whether or not a change of limits succeeds, no count changes, no other key's limits do, and no
+// key is added.
+pub fn new_limits_change_no_count(
+  edit bag: Bag<Text>,
+  key: Text,
+  limits: Limits,
+  other: Text,
+) -> Bool {
+  claim result
+
+  (count, earlier) = (bag.counts(other)?.count, bag.limits(other))
+  _ = bag.set_limits(key, limits) catch _ { [] }
+  bag.counts(other)?.count == count and (other == key or bag.limits(other) == earlier)
 }
 
 // Whatever else is done meanwhile, a proposal can't be confirmed after it has been settled.
