@@ -15,7 +15,7 @@ echo "$report"
 echo "$report" | grep -qF 'has 1 call of `panic`.'
 
 cat > src/main.stet <<'STET'
-import local/escrow { Bag, ProposalId }
+import local/escrow { Bag, Limits, ProposalId }
 
 data Seat { row: Int, name: Text }
 
@@ -37,7 +37,17 @@ fn is_edited<K: Key + Copy + Owned>(key: K) -> Bool {
     and bag.remaining(ann) == some([(key, -1)])
 }
 
-fn works<K: Key + Copy + Owned>(key: K) -> Bool { is_passed_on(key) and is_edited(key) }
+fn is_widened<K: Key + Copy + Owned>(key: K) -> Bool {
+  var bag = Bag<K>.new()
+  bag.add_key(key, 1)
+  :accepted(_) = bag.propose([(key, -1)]) else return false
+  :undecided(bob, _) = bag.propose([(key, -1)]) else return false
+  bag.set_limits(key, Limits { min: -1 }) == [:admitted(bob)]
+}
+
+fn works<K: Key + Copy + Owned>(key: K) -> Bool {
+  is_passed_on(key) and is_edited(key) and is_widened(key)
+}
 
 fn main() {
   Console.print("{works(Seat { row: 7, name: "aisle" })}")
