@@ -174,7 +174,7 @@ claims again for each type of key that it uses, which takes 10 to 20 seconds a t
   `remaining` gives its keys in the order that the proposal's current list first named them.
 - The rules above hold for other types of key. tests/model.tests uses a variant, and compares the
   bag with a model that lists every outcome of the open proposals. It adds keys along the way, and
-  tries amounts and limits up to the ends of an Int. test/importer.sh adds the package to a new
+  tries amounts and limits up to the ends of an Int. slow/importer.sh adds the package to a new
   project, and proves it there for three more types. tests/keys.tests tries optionals, tuples, lists
   and decimals.
 - test/large.stet checks the answers for a million proposals, revisions and parts, and for a queue

@@ -1,6 +1,7 @@
 #!/bin/sh
 # A project that adds the package proves some of its claims again, for its own types of key. This
 # checks that those proofs pass, and that the project is only told of the panic for the last id.
+# It takes over two minutes with no cache, so run it by hand, from the package's folder.
 set -eu
 
 package=$PWD
