@@ -76,11 +76,48 @@ the order is admitted
 4 mugs are still to come
 ```
 
+A key's limits can be changed while proposals are open or waiting. They can't be narrowed past what
+the open ones could make of the count, since those can always be confirmed:
+
+```stet
+import local/escrow { Bag, Limits }
+
+fn main() {
+  var quota = Bag<Text>.new()
+  quota.add_key("disk", 80, Limits { max: 100 })
+  :accepted(_) = quota.propose([("disk", 20)]) else return
+  :undecided(video, _) = quota.propose([("disk", 15)]) else return
+
+  // Both limits are replaced, so a min that's left out becomes 0.
+  if quota.set_limits("disk", Limits { min: 0, max: 200 }) == [:admitted(video)] {
+    Console.print("the video is admitted")
+  }
+
+  // The count is still 80, but it could reach 115.
+  decisions = quota.set_limits("disk", Limits { min: 0, max: 100 }) catch e {
+    match e {
+      :unknown_key => Console.print("there's no such quota")
+      :count_outside => Console.print("too much is stored already")
+      :not_now(open) => Console.print("unchanged, so ask again after {open.map(o => o.number)}")
+    }
+
+    return
+  }
+
+  Console.print("changed, with {decisions.size} decided")
+}
+```
+```text
+the video is admitted
+unchanged, so ask again after [1, 2]
+```
+
 ## Calls
 | Call | What it does |
 |-|-|
 | `Bag<K>.new()` | Makes an empty bag. A key can be a Text, a number or a type of your own. |
 | `add_key(key, count, limits)` | Starts counting a key. Fails with `:already_added` or `:outside_limits`. |
+| `set_limits(key, limits)` | Replaces both of a key's limits, and returns decisions. Fails with `:unknown_key`, `:count_outside`, or `:not_now(open)` if open proposals could take the count outside them. |
 | `propose(amounts)` | Answers a list of `(key, amount)`, where a withdrawal is negative. Fails with `UnknownKey`. |
 | `revise(id, amounts)` | Asks to replace all that an open or waiting proposal has left, and returns a `Revision`. Fails with `:unknown_proposal` or `UnknownKey`. |
 | `confirm_part(id, amounts)` | Applies some of what an open proposal has left, and returns decisions. The proposal stays open. Fails with `:unknown_proposal`, `:still_waiting`, `UnknownKey` or `NotHeld`. |
@@ -106,20 +143,24 @@ the order is admitted
 
 An admitted proposal is open like any other, so it still has to be confirmed or canceled. A waiting
 proposal doesn't hold up later ones that are safe. Those can make it depend on proposals that its
-answer didn't name, so read the decisions from every `confirm`, `confirm_part`, `cancel` and
-accepted `revise`. Use an id only with the bag that gave it out. NOTES.md has the finer rules.
+answer didn't name, so read the decisions from every `confirm`, `confirm_part`, `cancel`,
+`set_limits` and accepted `revise`. Use an id only with the bag that gave it out. NOTES.md has the
+finer rules.
 
 A bag is a plain value in memory, with no clock or lock.
 
 ## Speed
 A call takes time for each key of its proposal, or of just the part for `confirm_part`. A million
-proposals over 100,000 keys took four seconds. Waiting costs more, in two ways:
+proposals over 100,000 keys took four seconds. Waiting costs more, in three ways:
 
 - An undecided or "not now" answer goes through the proposals that are open on the keys where it's
   in doubt.
 - A settlement or a part judges again, on all of their keys, the waiting proposals that ask for over
   half of the sure room in a key that it changes. An accepted revision does that for each key that
   the proposal held. Sharing a key that has plenty to spare costs nothing.
+- `set_limits` goes through the waiting proposals that ask for over half of the sure room in its
+  key, under the old limits or the new. It only looks at the other keys of those for which it makes
+  that key safe or impossible. The rest of the bag's keys cost nothing.
 
 So a queue for one key takes quadratic time to drain: under a second for 10,000 proposals, and 12
 seconds for 40,000. One proposal that waits on that many keys, settled one by one, takes as long.
@@ -144,12 +185,17 @@ about several calls are in proved.stet.
   has left succeeds, and so does confirming any part of that. Each count changes by just that much.
   Unless the proposal is revised, its parts and its confirmation add up to what was proposed. It
   can't be confirmed again, or after it's canceled. No other call changes a count.
+- **Changing limits.** `set_limits` succeeds exactly when the key has been added, and its lowest and
+  highest counts are within the new limits, which it then has. No count changes, nor another key's
+  limits, nor what an open proposal has left, and no key is added or id used. Giving a key the
+  limits that it has changes nothing. `:not_now` names just the open proposals that change the key,
+  oldest first, and there is always at least one.
 - **Reading back.** `remaining` gives each key for which an open or waiting proposal has something
   left, once, with its exact total. For any other id it gives none.
-- **Waiting.** `confirm`, `confirm_part`, `cancel` and an accepted `revise` give each waiting
-  proposal the answer that a new one would get once the earlier ones had had their turns, with the
-  same keys in a refusal. None is left waiting once it can be decided. Each that's decided is
-  reported once, in arrival order, and a revised proposal isn't among its own call's decisions.
+- **Waiting.** `confirm`, `confirm_part`, `cancel`, `set_limits` and an accepted `revise` give each
+  waiting proposal the answer that a new one would get once the earlier ones had had their turns,
+  with the same keys in a refusal. None is left waiting once it can be decided. Each that's decided
+  is reported once, in arrival order, and a revised proposal isn't among its own call's decisions.
 - **Fairness.** Each key in a refusal would really leave its limits, from its count as it stands. If
   a call's decisions admit a waiting proposal, they admit every earlier waiting one whose amount for
   each key is between 0 and its own. A new proposal or a revision may still pass a waiting one, and
@@ -167,17 +213,17 @@ about several calls are in proved.stet.
 The claims on the calls are checked for Text and Int keys, and the laws in proved.stet for Text. The
 four lemmas in escrow.stet that relate counts and answers to every mix of outcomes are checked for
 Int. Other types of key use the same code. A project that adds the package proves some of its inner
-claims again for each type of key that it uses, which takes 10 to 20 seconds a type the first time.
+claims again for each type of key that it uses, which takes 10 to 45 seconds a type the first time.
 
 ## What's only tested
 - The keys in an impossible answer or a refusal come once each, in the order that they were listed.
   `remaining` gives its keys in the order that the proposal's current list first named them.
 - The rules above hold for other types of key. tests/model.tests uses a variant, and compares the
-  bag with a model that lists every outcome of the open proposals. It adds keys along the way, and
-  tries amounts and limits up to the ends of an Int. slow/importer.sh adds the package to a new
-  project, and proves it there for three more types. tests/keys.tests tries optionals, tuples, lists
-  and decimals.
-- test/large.stet checks the answers for a million proposals, revisions and parts, and for a queue
-  of 10,000. The times above were measured by hand.
-- test/bystanders.stet checks that settlements, revisions and parts stay quick while 200,000
-  proposals wait on other keys.
+  bag with a model that lists every outcome of the open proposals. It adds keys and changes limits
+  along the way, and tries amounts and limits up to the ends of an Int. slow/importer.sh, which is
+  run by hand, adds the package to a new project, and proves it there for three more types.
+  tests/keys.tests tries optionals, tuples, lists and decimals.
+- test/large.stet checks the answers for a million proposals, revisions and parts, for a queue of
+  10,000, and for a change of limits that admits a million. The times above were measured by hand.
+- test/bystanders.stet checks that settlements, revisions, parts and changes of limits stay quick
+  while 200,000 proposals wait on other keys.
