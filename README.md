@@ -166,63 +166,64 @@ So a queue for one key takes quadratic time to drain: under a second for 10,000 
 seconds for 40,000. One proposal that waits on that many keys, settled one by one, takes as long.
 
 ## What's proved
-These hold for every bag, whatever calls led to it. The claims are in escrow.stet, and the laws
-about several calls are in proved.stet.
+These hold whatever calls led to the bag. They're proved with Text or Int keys. Other types of key
+run the same code, but are only tested. The claims are in escrow.stet and proved.stet.
 
 - **Limits.** Whichever of a bag's open proposals are confirmed, each count ends between its lowest
   and its highest, and so within its limits. They can be settled in any order, and no call fails.
   Confirming just a key's withdrawals reaches its lowest, and just its additions its highest.
 - **Answers.** A proposal is accepted exactly when each key's total fits however the open proposals
-  end, and is then held in all of its keys. It's impossible exactly when some key's total fits after
-  none of those outcomes, and it's told of just those keys. Unless it's accepted, it holds nothing.
-- **Revising.** A revision is judged by the same rule, with the proposal's own amounts taken out of
-  the lowest and highest counts. If it's accepted, it fits however the other open proposals end, and
-  a key that it's told is impossible fits after none of those outcomes. An open proposal ends up
-  open, with just what it asked for if that's accepted, and otherwise with what it had. Asking for
-  less is always accepted. Only a waiting proposal is answered undecided, and it then waits with the
-  new amounts. "Not now" and impossible change nothing.
+  end, and is then held in all of its keys. It's impossible exactly when some key would leave its
+  limits however they end, and the answer names just those keys. Otherwise it waits, and holds
+  nothing. Each key is judged alone, so it may wait even if its keys could never all fit at once.
+- **Revising.** A revision is judged by the same rule, with the proposal's own old amounts left out.
+  An open proposal stays open, with just what it asked for if that's accepted, and otherwise with
+  what it had. It's always accepted if it asks for less, with each key between 0 and what it has
+  left. Only a waiting proposal is answered undecided, and it then waits with the new amounts. "Not
+  now" and impossible change nothing.
 - **Confirming.** Whatever is done meanwhile, short of settling it, confirming what an open proposal
   has left succeeds, and so does confirming any part of that. Each count changes by just that much.
   Unless the proposal is revised, its parts and its confirmation add up to what was proposed. It
   can't be confirmed again, or after it's canceled. No other call changes a count.
 - **Changing limits.** `set_limits` succeeds exactly when the key has been added, and its lowest and
-  highest counts are within the new limits, which it then has. No count changes, nor another key's
-  limits, nor what an open proposal has left, and no key is added or id used. Giving a key the
-  limits that it has changes nothing. `:not_now` names just the open proposals that change the key,
-  oldest first, and there is always at least one.
+  highest counts are within the new limits, which it then has. No confirmed count changes, nor
+  another key's limits, nor what an open proposal has left, and no key is added or id used. Giving a
+  key the limits that it has changes nothing. `:not_now` names just the open proposals that change
+  the key, oldest first, and there is always at least one.
 - **Reading back.** `remaining` gives each key for which an open or waiting proposal has something
   left, once, with its exact total. For any other id it gives none.
-- **Waiting.** `confirm`, `confirm_part`, `cancel`, `set_limits` and an accepted `revise` give each
-  waiting proposal the answer that a new one would get once the earlier ones had had their turns,
-  with the same keys in a refusal. None is left waiting once it can be decided. Each that's decided
-  is reported once, in arrival order, and a revised proposal isn't among its own call's decisions.
-- **Fairness.** Each key in a refusal would really leave its limits, from its count as it stands. If
-  a call's decisions admit a waiting proposal, they admit every earlier waiting one whose amount for
-  each key is between 0 and its own. A new proposal or a revision may still pass a waiting one, and
-  nothing says that a wait will end.
-- **Who matters.** An undecided or "not now" answer names just the other open proposals that change
-  a key on which it's in doubt, oldest first, and there is always at least one. Settling, revising
-  or partly confirming another proposal that `waiting_on` doesn't name leaves a waiting one waiting.
-- **Failures.** A call that fails changes nothing, and gives the first reason that applies.
-  `UnknownKey` has the position of the first key that hasn't been added, and `NotHeld` the first
-  position of a key whose total isn't held.
+- **Waiting.** `confirm`, `confirm_part`, `cancel`, `set_limits` and an accepted `revise` take the
+  waiting proposals in arrival order, and give each the answer that a new one would get at that
+  point. None is left waiting if a new one like it would be accepted or impossible. Each that's
+  decided is reported once, in that order. A revised proposal isn't among its own call's decisions.
+- **Fairness.** Each key in a refusal would really leave its limits, from its confirmed count. If a
+  call's decisions admit a waiting proposal, they also admit every earlier one that asks for no
+  more, with each key between 0 and the later one's amount. A new proposal or a revision may still
+  pass a waiting one, and nothing says that a wait will end.
+- **Who matters.** When a proposal or a revision is undecided or "not now", the answer names just
+  the other open proposals that change a key on which it's in doubt. They come oldest first, and
+  there is always at least one. A waiting proposal isn't decided by settling, revising or partly
+  confirming another that `waiting_on` doesn't name at the time.
+- **Failures.** A call that fails changes nothing. If several reasons apply, it gives the first that
+  the table of calls lists. `UnknownKey` has the position of the first key that hasn't been added,
+  and `NotHeld` the first position of a key whose total isn't held.
 - **Panics.** Every call ends, and none panics, except `propose` once the bag has given out all of
   its 2^63 - 2 ids. That's checked at run time, and is the one call of `panic` that `stet add`
   reports. Running out of memory isn't covered.
 
-The claims on the calls are checked for Text and Int keys, and the laws in proved.stet for Text. The
-four lemmas in escrow.stet that relate counts and answers to every mix of outcomes are checked for
-Int. Other types of key use the same code. A project that adds the package proves some of its inner
-claims again for each type of key that it uses, which takes 10 to 45 seconds a type the first time.
+In a project that adds the package, `stet prove` proves only some of the package's inner claims
+again, and not the rules above. That takes 10 to 45 seconds for each type of key, the first time.
+**For now, `stet release` fails in such a project,** since it doesn't prove there that the package
+can't panic. `stet run` and `stet build` work. REVIEWS.md has the details.
 
 ## What's only tested
 - The keys in an impossible answer or a refusal come once each, in the order that they were listed.
   `remaining` gives its keys in the order that the proposal's current list first named them.
 - The rules above hold for other types of key. tests/model.tests uses a variant, and compares the
   bag with a model that lists every outcome of the open proposals. It adds keys and changes limits
-  along the way, and tries amounts and limits up to the ends of an Int. slow/importer.sh, which is
-  run by hand, adds the package to a new project, and proves it there for three more types.
-  tests/keys.tests tries optionals, tuples, lists and decimals.
+  along the way, and tries amounts and limits up to the ends of an Int. tests/keys.tests tries
+  optionals, tuples, lists and decimals. slow/importer.sh, which is run by hand, adds the package to
+  a new project with three more types, and runs `stet prove` and `stet run` there.
 - test/large.stet checks the answers for a million proposals, revisions and parts, for a queue of
   10,000, and for a change of limits that admits a million. The times above were measured by hand.
 - test/bystanders.stet checks that settlements, revisions, parts and changes of limits stay quick
