@@ -67,3 +67,62 @@ README.md or NOTES.md names each of these. I tried them all, and each could hurt
 - README.md's examples print what it says. An importer runs and proves with 19 types of key.
 - Twenty patterns of load, at 10,000 and 40,000, and seven of the quick ones at a million. All the
   slow ones are of the kinds that README.md lists. 20 million proposals in turn stayed within 14 MB.
+
+## 2027-01-09, at 590cd23
+I found no new bug. The code is the same as in the review above, so I looked where that didn't.
+
+### Still open: a program that imports the package can't be released
+The input above fails as it did, and it also fails with the package at 36c9459, before `set_limits`.
+These importers each build, but `stet release` rejects them for unproved guards in the package:
+
+- A server from `stet new . server empty` that proposes, confirms and cancels: 12 errors.
+- A page from `stet new . web` that just adds a key and proposes: 5 errors.
+- A package that wraps the same two calls in `export fn`s, with `--lib python`: 5 errors. Without
+  `--lib`, its release passes.
+
+The last two have an error that the tool above doesn't, so try a fix on them too:
+`ledger.stet:28:5: error: unproved: This arithmetic may overflow`.
+
+### A new gap, for the owner to decide
+**A key keeps the memory of its busiest moment, after all of its proposals are settled.** This sells
+out 1,000 events, one after another, and never has more than 20,000 proposals open:
+
+```stet
+import local/escrow { Bag, ProposalId }
+
+fn main() {
+  var bag = Bag<Int>.new()
+  for event in 0..1000 {
+    bag.add_key(event, 20_000)
+    var carts = List<ProposalId>()
+    for _ in 0..20_000 {
+      if bag.propose([(event, -1)]) is :accepted(id) { carts.push(id) }
+    }
+
+    for id in carts { _ = bag.confirm(id) }
+  }
+}
+```
+
+Built with `stet build`, it peaks at 1.2 GB, or at 121 MB for 100 events. Canceling in place of
+confirming takes as much. It stays within 13 MB if each cart is confirmed at once, or if the rushes
+are all on one key. A key can't be removed, so a server that runs for long keeps growing. NOTES.md
+says that the bag forgets a settled proposal, but no rule limits its memory, so I don't call this a
+bug.
+
+### What else I tried, without finding a bug
+- **Other builds.** 280,000 mixed calls gave the same answers in a plain build, a development build
+  and JavaScript, and all matched a new model in Python. Amounts were small, around 2^31 and 2^53,
+  and at the ends of an Int. The package's tests pass with `--js`, `--wasm` and `--optimized`,
+  though the last two skip the test of running out of ids.
+- **Callers at once.** A server kept 200 mugs in a shared bag, and 16 clients made 600 proposals,
+  and then confirmed and canceled them in random order, with repeats. Just 200 were sold, and no
+  decision came twice.
+- **Importers.** A page can keep a bag in its state. `stet prove deps` passes, and an importer can
+  prove its own claim that confirming an accepted proposal succeeds. A copy of a bag is independent
+  of it, and ids that were never given out are unknown.
+- **Older callers.** The 66 tests from before `set_limits` pass with today's code.
+- **Load.** Each of these took under three seconds: 500,000 keys that differ only in their high
+  bits, 100,000 keys of 2 KB with a long common start, one key listed five million times, a million
+  refusals from one call, a chain of a million admissions, and a million revisions after a queue of
+  a million had left. Smaller runs in JavaScript were quick too.
