@@ -1,10 +1,7 @@
 # Notes
 
 ## Open questions about the spec
-- What should a change of limits do when the count is inside the new limits, but open proposals
-  could take it outside them? The ticket names only two failures, and this is neither. But making
-  the change would break rule 1 or rule 2, so for now it fails with `:not_now`, and isn't kept. So a
-  key that's always busy may not get narrower limits until the caller stops proposing, or cancels.
+None.
 
 ## Rules that must always hold
 1. No count leaves its limits, under any mix of revisions, parts, confirmations, cancellations and
@@ -37,6 +34,8 @@
 - A change of limits that fails gives the first of these that applies: the key hasn't been added;
   its count is outside the new limits; its lowest or highest count is. The last names all the open
   proposals that change the key, in either direction.
+- If the count is inside the new limits, but open proposals could take it outside, the change fails
+  with `:not_now`, and isn't kept. So a key that's always busy may never get narrower limits.
 - A waiting proposal never stops a change of limits. If the new limits put it out of reach, it's
   refused, and changing them back doesn't bring it back.
 - Adding a key again fails with `:already_added`, even if the count is outside the limits too.

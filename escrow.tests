@@ -542,6 +542,16 @@ test "limits can't shut out a count that open proposals could reach" {
   expect bag.confirm(sale).is_empty() and bag.range("nuts") == (2, 2, 2)
 }
 
+test "a change of limits that fails for now isn't kept, and can be asked for again" {
+  var bag = limited("disk", 80, 0, 100)
+  upload = bag.accepted([("disk", 20)])
+  cleanup = bag.accepted([("disk", -5)])
+  expect bag.set_limits("disk", Limits { max: 90 }) fails :not_now(open)
+    and open == [upload, cleanup]
+  expect bag.cancel(upload).is_empty() and bag.limits("disk") == Limits { min: 0, max: 100 }
+  expect bag.set_limits("disk", Limits { max: 90 }).is_empty() and bag.range("disk") == (75, 80, 80)
+}
+
 test "each failure to change limits has its own message" {
   expect "{SetLimitsError.unknown_key}" == "the key hasn't been added"
   expect "{SetLimitsError.count_outside}" == "the count is outside the new limits"
