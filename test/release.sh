@@ -1,0 +1,27 @@
+#!/bin/sh
+# Adds the package to a new project as README.md says, and releases each of README.md's examples
+# there. The released program has to print what README.md shows.
+set -eu
+
+package=$PWD
+project=$(mktemp -d)
+trap 'rm -rf "$project"' EXIT
+cd "$project"
+
+# Prints README.md's first, second or third block of a language.
+block() {
+  awk -v fence='```'"$1" -v wanted="$2" '
+    /^```/ { is_inside = ($0 == fence && ++seen == wanted); next }
+    is_inside
+  ' "$package/README.md"
+}
+
+stet new . tool empty
+stet add "$package" local/escrow
+
+for example in 1 2 3; do
+  block stet "$example" > src/main.stet
+  stet release
+  out/main > printed
+  block text "$example" | diff - printed
+done
