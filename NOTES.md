@@ -26,6 +26,7 @@ None.
     between 0 and what's left, is always accepted.
 11. Changing a key's limits never changes a confirmed count, another key's limits or what an open
     proposal has left. A change that fails leaves the bag just as it was.
+12. A program that imports the package can be released, whatever its type of key.
 
 ## Other rules
 - Both limits are inclusive, and either may be negative. A key can't be removed.

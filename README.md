@@ -211,10 +211,9 @@ run the same code, but are only tested. The claims are in escrow.stet and proved
   its 2^63 - 2 ids. That's checked at run time, and is the one call of `panic` that `stet add`
   reports. Running out of memory isn't covered.
 
-In a project that adds the package, `stet prove` proves only some of the package's inner claims
-again, and not the rules above. That takes 10 to 45 seconds for each type of key, the first time.
-**For now, `stet release` fails in such a project,** since it doesn't prove there that the package
-can't panic. `stet run` and `stet build` work. REVIEWS.md has the details.
+These are proved by the package's own checks. A project that adds it doesn't prove them again unless
+its own claims need them, or it runs `stet prove deps`. So `stet add` and `stet release` also report
+the package's guards, such as its indexes, as places that could panic. The rule above covers those.
 
 ## What's only tested
 - The keys in an impossible answer or a refusal come once each, in the order that they were listed.
@@ -222,8 +221,10 @@ can't panic. `stet run` and `stet build` work. REVIEWS.md has the details.
 - The rules above hold for other types of key. tests/model.tests uses a variant, and compares the
   bag with a model that lists every outcome of the open proposals. It adds keys and changes limits
   along the way, and tries amounts and limits up to the ends of an Int. tests/keys.tests tries
-  optionals, tuples, lists and decimals. slow/importer.sh, which is run by hand, adds the package to
-  a new project with three more types, and runs `stet prove` and `stet run` there.
+  optionals, tuples, lists and decimals.
+- A program that adds the package can be released. test/release.sh releases the three examples
+  above, and checks what they print. slow/importer.sh, which is run by hand, releases a command, a
+  server, a web page and a Python library, each with ten types of key.
 - test/large.stet checks the answers for a million proposals, revisions and parts, for a queue of
   10,000, and for a change of limits that admits a million. The times above were measured by hand.
 - test/bystanders.stet checks that settlements, revisions, parts and changes of limits stay quick

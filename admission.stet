@@ -8,8 +8,6 @@ import ./ledger { Changes, Ledger }
 import ./tally { Amount, Fit }
 import ./waitlist { Waitlist }
 
-must not panic
-
 pub type Decision<K: Key + Copy + Owned> =
   // The proposal is now open, and can be confirmed at any time.
   | admitted(ProposalId)
@@ -25,7 +23,7 @@ pub fn Decision.id(self) -> ProposalId {
 // Only the candidates need a look, and one pass is enough. Admitting a proposal only widens the
 // ranges of its keys, and a wider range can't make an undecided proposal either safe or
 // impossible.
-pub fn reconsider<K: Key + Copy + Owned>(
+internal fn reconsider<K: Key + Copy + Owned>(
   edit ledger: Ledger<K>,
   edit waitlist: Waitlist<K>,
   candidates: [ProposalId],

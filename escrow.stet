@@ -9,7 +9,6 @@ import ./ledger { Changes, Ledger }
 import ./tally { Fit, Outcome, Tally }
 import ./waitlist { Waitlist }
 
-must only panic explicitly
 must terminate
 
 // Identifies a proposal. A bag never uses one twice, and gives later proposals larger numbers.

@@ -1,12 +1,10 @@
 // The ids of proposals, which also record the order of their arrival.
 
-must not panic
-
 // A proposal that arrived later has a larger number.
 pub data ProposalId { number: Int }
 
 // Sorts ids by arrival, and drops any repeats.
-pub fn oldest_first(take ids: List<ProposalId>) -> List<ProposalId> {
+internal fn oldest_first(take ids: List<ProposalId>) -> List<ProposalId> {
   claim every id: ProposalId { result.has(id) == (old ids).has(id) }
   claim is_oldest_first(result)
 

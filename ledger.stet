@@ -3,13 +3,11 @@
 import ./ids { ProposalId }
 import ./tally { Amount, Fit, Limits, Outcome, Tally }
 
-must not panic
-
 // What a proposal adds to each key that it names.
 pub type Changes<K: Key + Copy + Owned> = Map<K, Amount>
 
 // Adds up the amounts that are listed for each key. The keys keep the order of their first mention.
-pub fn totals<K: Key + Copy + Owned>(amounts: [(K, Int)]) -> Changes<K> {
+internal fn totals<K: Key + Copy + Owned>(amounts: [(K, Int)]) -> Changes<K> {
   claim every key: K {
     result.has(key) == any pair in amounts { pair.0 == key }
   }
@@ -47,13 +45,13 @@ pub type Ledger<K: Key + Copy + Owned> {
     every id, _ in tally.holds { @open.has(id) and @open[id].has(key) }
   }
 
-pub fn Ledger.new() -> Ledger<K> {
+internal fn Ledger.new() -> Ledger<K> {
   claim result.tallies.is_empty() and result.open.is_empty()
 
   Ledger { tallies: Map(), open: Map() }
 }
 
-pub fn Ledger.add_key(edit self, key: K, take tally: Tally) {
+internal fn Ledger.add_key(edit self, key: K, take tally: Tally) {
   proved require not @tallies.has(key) and tally.holds.is_empty()
   claim identical(@tallies.get(key), some(old tally)) and identical(@open, old @open)
   claim every other: K {
@@ -63,7 +61,7 @@ pub fn Ledger.add_key(edit self, key: K, take tally: Tally) {
   @tallies[key] = tally
 }
 
-pub fn Ledger.set_limits(edit self, key: K, limits: Limits) {
+internal fn Ledger.set_limits(edit self, key: K, limits: Limits) {
   proved require @tallies.has(key) and @tallies[key].stays_within(limits)
   claim @has_same_keys(old self) and identical(@open, old @open)
   claim @tallies[key].is_after_new_limits((old @tallies)[key], limits)
@@ -106,7 +104,7 @@ pub spec fn Ledger.would_overrun(self, key: K, amount: Amount) -> Bool {
 
 // A proposal fits as badly as its worst key does. Here and below, a revision is judged `without`
 // the proposal that it would replace.
-pub fn Ledger.fit(self, changes: Changes<K>, without: ProposalId? = none) -> Fit {
+internal fn Ledger.fit(self, changes: Changes<K>, without: ProposalId? = none) -> Fit {
   proved require @has_keys_of(changes)
   claim (result == :hopeless) == @has_fit(changes, :hopeless, without)
   claim (result == :doubtful)
@@ -126,7 +124,11 @@ pub fn Ledger.fit(self, changes: Changes<K>, without: ProposalId? = none) -> Fit
   worst
 }
 
-pub fn Ledger.hopeless_keys(self, changes: Changes<K>, without: ProposalId? = none) -> List<K> {
+internal fn Ledger.hopeless_keys(
+  self,
+  changes: Changes<K>,
+  without: ProposalId? = none,
+) -> List<K> {
   proved require @has_keys_of(changes)
   claim every key: K {
     result.has(key) == (changes.has(key) and @tallies[key].fit(changes[key], without) == :hopeless)
@@ -140,7 +142,11 @@ pub fn Ledger.hopeless_keys(self, changes: Changes<K>, without: ProposalId? = no
 }
 
 // Returns the open proposals that change a key on which these changes are in doubt, oldest first.
-pub fn Ledger.deciders(self, changes: Changes<K>, without: ProposalId? = none) -> List<ProposalId> {
+internal fn Ledger.deciders(
+  self,
+  changes: Changes<K>,
+  without: ProposalId? = none,
+) -> List<ProposalId> {
   proved require @has_keys_of(changes)
   claim every id: ProposalId { result.has(id) == @is_decider(id, changes, without) }
   claim if @has_fit(changes, :doubtful, without) { not result.is_empty() }
@@ -196,7 +202,7 @@ pub spec fn Ledger.amount(self, id: ProposalId, key: K) -> Amount {
   changes.get(key) else 0
 }
 
-pub fn Ledger.accept(edit self, id: ProposalId, take changes: Changes<K>) {
+internal fn Ledger.accept(edit self, id: ProposalId, take changes: Changes<K>) {
   proved require not @open.has(id)
   proved require every key, amount in changes {
     @tallies.has(key) and @tallies[key].fit(amount) == :certain
@@ -229,7 +235,7 @@ pub fn Ledger.accept(edit self, id: ProposalId, take changes: Changes<K>) {
 }
 
 // Closes an open proposal.
-pub fn Ledger.settle(edit self, id: ProposalId, outcome: Outcome) {
+internal fn Ledger.settle(edit self, id: ProposalId, outcome: Outcome) {
   proved require @open.has(id)
   claim not @open.has(id) and @has_other_proposals_of(old self, id)
   claim @has_same_keys(old self)
@@ -263,7 +269,7 @@ pub fn Ledger.settle(edit self, id: ProposalId, outcome: Outcome) {
 }
 
 // Makes these changes all that a proposal holds, whether or not it was open.
-pub fn Ledger.revise(edit self, id: ProposalId, take changes: Changes<K>) {
+internal fn Ledger.revise(edit self, id: ProposalId, take changes: Changes<K>) {
   proved require every key, amount in changes {
     @tallies.has(key) and @tallies[key].fit(amount, without: id) == :certain
   }
@@ -288,7 +294,7 @@ pub fn Ledger.revise(edit self, id: ProposalId, take changes: Changes<K>) {
 
 // Applies some of what an open proposal holds, and leaves the rest held. It only visits the part's
 // keys, however many the proposal has.
-pub fn Ledger.confirm_part(edit self, id: ProposalId, part: Changes<K>) {
+internal fn Ledger.confirm_part(edit self, id: ProposalId, part: Changes<K>) {
   proved require @open.has(id)
   proved require every key, amount in part {
     @tallies.has(key) and @tallies[key].is_held(id, amount)

@@ -3,6 +3,12 @@
 import ./escrow { Bag, Limits, ProposalId }
 import ./ledger
 
+// This covers all the package's modules, in its own checks. It mustn't go in a module that users
+// import, and nor must `must not panic`, since their releases would have to prove every guard again
+// for their own types of key, and can't. For the same reason a function with a `proved require` is
+// `internal`, and not `pub`.
+must only panic explicitly
+
 pub type Call =
   | add_key(Text, Int, Limits)
   | propose(List<(Text, Int)>)

@@ -2,8 +2,6 @@
 
 import ./ids { ProposalId }
 
-must not panic
-
 // The least and the most that a count may be. Both are allowed.
 pub data Limits { min: Int = 0, max: Int = Int.max_value() }
 
@@ -30,7 +28,7 @@ pub type Tally {
   claim @highest == @count + @holds.entry_list().sum(hold => max(hold.value, 0))
 
 // Returns none if the count is outside the limits.
-pub fn Tally.of(count: Int, limits: Limits) -> Tally? {
+internal fn Tally.of(count: Int, limits: Limits) -> Tally? {
   claim (result is not none) == (limits.min <= count <= limits.max)
   claim if result is some(tally) {
     tally.count == count and tally.limits == limits and tally.holds.is_empty()
@@ -41,7 +39,7 @@ pub fn Tally.of(count: Int, limits: Limits) -> Tally? {
 }
 
 // Returns the lowest and highest counts that the holds could reach, leaving out one proposal's.
-pub fn Tally.ends(self, without: ProposalId?) -> (Int, Int) {
+internal fn Tally.ends(self, without: ProposalId?) -> (Int, Int) {
   claim @limits.min <= result.0 <= @count <= result.1 <= @limits.max
 
   id = without else return (@lowest, @highest)
@@ -51,7 +49,7 @@ pub fn Tally.ends(self, without: ProposalId?) -> (Int, Int) {
 }
 
 // A revision is judged `without` the hold of the proposal that it would replace.
-pub fn Tally.fit(self, amount: Amount, without: ProposalId? = none) -> Fit {
+internal fn Tally.fit(self, amount: Amount, without: ProposalId? = none) -> Fit {
   spec ends = @ends(without)
   claim (result == :certain) == (@limits.min <= ends.0 + amount and ends.1 + amount <= @limits.max)
   claim (result == :hopeless) == (ends.1 + amount < @limits.min or @limits.max < ends.0 + amount)
@@ -64,7 +62,7 @@ pub fn Tally.fit(self, amount: Amount, without: ProposalId? = none) -> Fit {
 }
 
 // Returns the open proposals that would change this count.
-pub fn Tally.holders(self, without: ProposalId?) -> List<ProposalId> {
+internal fn Tally.holders(self, without: ProposalId?) -> List<ProposalId> {
   claim every id: ProposalId {
     result.has(id) == (id != without and (@holds.get(id) else 0) != 0)
   }
@@ -75,7 +73,7 @@ pub fn Tally.holders(self, without: ProposalId?) -> List<ProposalId> {
 }
 
 // Sets an amount aside until its proposal is settled.
-pub fn Tally.hold(edit self, id: ProposalId, amount: Amount) {
+internal fn Tally.hold(edit self, id: ProposalId, amount: Amount) {
   proved require @fit(amount) == :certain and not @holds.has(id)
   claim @is_after_hold(old self, id, amount)
 
@@ -83,7 +81,7 @@ pub fn Tally.hold(edit self, id: ProposalId, amount: Amount) {
   if amount < 0 { @lowest = Int(amount + @lowest) } else { @highest = Int(amount + @highest) }
 }
 
-pub fn Tally.settle(edit self, id: ProposalId, outcome: Outcome) {
+internal fn Tally.settle(edit self, id: ProposalId, outcome: Outcome) {
   proved require @holds.has(id)
   claim @is_after_settling(old self, id, outcome)
 
@@ -101,12 +99,12 @@ pub fn Tally.settle(edit self, id: ProposalId, outcome: Outcome) {
 }
 
 // Whether an amount is between 0 and what a proposal holds.
-pub fn Tally.is_held(self, id: ProposalId, amount: Amount) -> Bool {
+internal fn Tally.is_held(self, id: ProposalId, amount: Amount) -> Bool {
   held = @holds.get(id) else 0
   min(held, 0) <= amount <= max(held, 0)
 }
 
-pub fn Tally.confirm_part(edit self, id: ProposalId, amount: Amount) {
+internal fn Tally.confirm_part(edit self, id: ProposalId, amount: Amount) {
   proved require @holds.has(id) and @is_held(id, amount)
   claim @is_after_part(old self, id, amount)
 
@@ -117,11 +115,11 @@ pub fn Tally.confirm_part(edit self, id: ProposalId, amount: Amount) {
 }
 
 // Whether the count would be within these limits however the open proposals were settled.
-pub fn Tally.stays_within(self, limits: Limits) -> Bool {
+internal fn Tally.stays_within(self, limits: Limits) -> Bool {
   limits.min <= @lowest and @highest <= limits.max
 }
 
-pub fn Tally.set_limits(edit self, limits: Limits) {
+internal fn Tally.set_limits(edit self, limits: Limits) {
   proved require @stays_within(limits)
   claim @is_after_new_limits(old self, limits)
 

@@ -5,8 +5,6 @@ import ./ids { ProposalId }
 import ./ledger { Changes, Ledger }
 import ./tally { Amount, Fit, Tally }
 
-must not panic
-
 // The proposals that name one key, grouped by their rounded amounts. There are few groups, however
 // many different amounts there are.
 type Groups = Map<Amount, Set<ProposalId>>
@@ -58,13 +56,13 @@ spec fn has_no_empty_entries<K: Key + Copy + Owned>(by_key: Map<K, Groups>) -> B
   }
 }
 
-pub fn Waitlist.new() -> Waitlist<K> {
+internal fn Waitlist.new() -> Waitlist<K> {
   claim result.proposals.is_empty()
 
   Waitlist { proposals: Map(), by_key: Map() }
 }
 
-pub fn Waitlist.add(edit self, id: ProposalId, take changes: Changes<K>) {
+internal fn Waitlist.add(edit self, id: ProposalId, take changes: Changes<K>) {
   proved require not @proposals.has(id)
   claim identical(@proposals.get(id), some(old changes)) and @has_other_proposals_of(old self, id)
 
@@ -87,7 +85,7 @@ pub fn Waitlist.add(edit self, id: ProposalId, take changes: Changes<K>) {
 }
 
 // Takes a proposal off the list, and returns its changes.
-pub fn Waitlist.remove(edit self, id: ProposalId) -> Changes<K> {
+internal fn Waitlist.remove(edit self, id: ProposalId) -> Changes<K> {
   proved require @proposals.has(id)
   claim identical(result, (old @proposals)[id])
   claim not @proposals.has(id) and @has_other_proposals_of(old self, id)
@@ -112,7 +110,7 @@ pub fn Waitlist.remove(edit self, id: ProposalId) -> Changes<K> {
 }
 
 // The line is ordered by id, so the proposal keeps its place.
-pub fn Waitlist.revise(edit self, id: ProposalId, take changes: Changes<K>) {
+internal fn Waitlist.revise(edit self, id: ProposalId, take changes: Changes<K>) {
   proved require @proposals.has(id)
   claim identical(@proposals.get(id), some(old changes)) and @has_other_proposals_of(old self, id)
 
@@ -146,7 +144,11 @@ fn unlist<K: Key + Copy + Owned>(
 
 // Returns the proposals that may be decided when these held amounts are confirmed or released,
 // oldest first.
-pub fn Waitlist.competing_with(self, changes: Changes<K>, ledger: Ledger<K>) -> List<ProposalId> {
+internal fn Waitlist.competing_with(
+  self,
+  changes: Changes<K>,
+  ledger: Ledger<K>,
+) -> List<ProposalId> {
   proved require ledger.has_keys_of(changes)
   claim every id, waiting in @proposals {
     if ledger.depends_on(waiting, changes) { result.has(id) }
@@ -176,7 +178,7 @@ pub fn Waitlist.competing_with(self, changes: Changes<K>, ledger: Ledger<K>) -> 
 }
 
 // Returns the proposals whose amounts for a key are doubtful, or those whose amounts are hopeless.
-pub fn Waitlist.with_fit(self, key: K, tally: Tally, fit: Fit) -> List<ProposalId> {
+internal fn Waitlist.with_fit(self, key: K, tally: Tally, fit: Fit) -> List<ProposalId> {
   proved require fit != :certain
   claim every id: ProposalId { result.has(id) == (tally.fit(@amount(id, key)) == fit) }
 

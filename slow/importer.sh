@@ -17,7 +17,7 @@ start() {
   rm -f "$sources"/*.tests
   report=$(stet add "$package" local/escrow 2>&1)
   echo "$report"
-  echo "$report" | grep -qF 'has 1 call of `panic`.'
+  echo "$report" | grep -qF 'has 1 call of `panic`'
   cp "$projects/calls.stet" "$sources"
 }
 
