@@ -2,9 +2,9 @@
 // that don't depend on it. Each case here takes under a second if it doesn't, and minutes if it
 // does.
 import escrow { Bag, Limits, ProposalId }
+import ./support { accepted, time_limit, waiting }
 
 const size = 200_000
-const time_limit = 15s
 
 // This key has plenty to spare either way, so no case's crowd is in doubt on it.
 const disk = -1
@@ -133,16 +133,6 @@ fn a_quota_creeps_up_on_a_large_plan() {
   if bag.set_limits(0, Limits { max: 2 * size }) != [:admitted(plan)] {
     panic("the plan wasn't admitted")
   }
-}
-
-fn accepted(edit bag: Bag<Int>, amounts: [(Int, Int)]) -> ProposalId {
-  :accepted(id) = bag.propose(amounts) else panic("the proposal should have been accepted")
-  id
-}
-
-fn waiting(edit bag: Bag<Int>, amounts: [(Int, Int)]) -> ProposalId {
-  :undecided(id, _) = bag.propose(amounts) else panic("the proposal should have been undecided")
-  id
 }
 
 fn main() {
