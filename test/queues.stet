@@ -1,5 +1,6 @@
 // A call shouldn't pay for a long queue on its key, unless it may decide those who are in it.
 import escrow { Bag, Counts, Decision, Limits, ProposalId }
+import random
 import ./support { accepted, check_time, waiting }
 
 const size = 100_000
@@ -45,6 +46,64 @@ fn a_disk_fills_up_in_parts() {
   }
 }
 
+// What else the proposals in a queue ask for.
+type Extra = nothing | plenty | own_key_in_doubt | key_that_comes_and_goes
+
+// Each step frees one unit of a key's room, or uses one up, by a call that's drawn. All the steps
+// together are too small to decide anyone in the queue. The sign says which limit is in the way.
+fn small_steps_pass_a_queue(sign: Int, extra: Extra, edit rng: random.Rng) {
+  (stock, shared) = (-1, -2)
+  var bag = Bag<Int>.new(), room = 4 * size
+  bag.add_key(stock, 0, Limits { min: -room, max: room })
+  bag.add_key(shared, if extra == :plenty { 4 * size } else { 1 })
+  block = accepted(edit bag, [(stock, sign * room)])
+  holders = List.filled_by(size, _ => waiting(edit bag, [(stock, sign)]))
+
+  sizes = [1, 5, 2 * size][rng.below(3)]
+  var queue = List<ProposalId>()
+  for user in 0..size {
+    var amounts: List<(Int, Int)> = [(stock, sign * (size + 1 + rng.below(sizes)))]
+    match extra {
+      :nothing => {}
+      :plenty | :key_that_comes_and_goes => amounts.push((shared, -1))
+      :own_key_in_doubt => {
+        bag.add_key(user, 1)
+        _ = accepted(edit bag, [(user, -1)])
+        amounts.push((user, -1))
+      }
+    }
+
+    rng.shuffle(edit amounts)
+    queue.push(waiting(edit bag, amounts))
+  }
+
+  if bag.revise(block, [(stock, sign * 3 * size)]) is not :accepted(_) { panic("it asks for less") }
+
+  started = Clock.monotonic()
+  for id in holders {
+    var decisions = match rng.below(5) {
+      0 => bag.confirm(id)
+      1 => bag.cancel(id)
+      2 => bag.confirm_part(id, [(stock, sign)])
+      3 => if bag.revise(id, []) is :accepted(made) { made } else { panic("it asks for less") }
+      else => {
+        room += 1
+        bag.set_limits(stock, Limits { min: -room, max: room })
+      }
+    }
+
+    if extra == :key_that_comes_and_goes {
+      decisions.append(bag.cancel(accepted(edit bag, [(shared, -1)])))
+    }
+
+    if not decisions.is_empty() { panic("the queue should wait") }
+    check_time(started, "the small steps")
+  }
+
+  // More of the steps used room than added any, so this leaves too little for anyone.
+  if bag.confirm(block) != refusals(queue, stock) { panic("the queue should be refused") }
+}
+
 fn refusals(ids: [ProposalId], key: Int) -> List<Decision<Int>> {
   ids.map(id => Decision<Int>.refused(id, [key]))
 }
@@ -52,4 +111,9 @@ fn refusals(ids: [ProposalId], key: Int) -> List<Decision<Int>> {
 fn main() {
   a_sold_out_event_is_settled()
   a_disk_fills_up_in_parts()
+
+  var rng = random.new(1)
+  for sign in [-1, 1] {
+    for extra in Extra.all { small_steps_pass_a_queue(sign, extra, edit rng) }
+  }
 }
