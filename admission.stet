@@ -26,14 +26,11 @@ pub fn Decision.id(self) -> ProposalId {
 internal fn reconsider<K: Key + Copy + Owned>(
   edit ledger: Ledger<K>,
   edit waitlist: Waitlist<K>,
-  candidates: [ProposalId],
+  changed: [K],
 ) -> List<Decision<K>> {
-  proved require ids.is_oldest_first(candidates)
-  proved require every id in candidates { waitlist.proposals.has(id) }
+  proved require every key in changed { ledger.tallies.has(key) }
   proved require every id, changes in waitlist.proposals {
-    not ledger.open.has(id)
-      and ledger.has_keys_of(changes)
-      and (ledger.is_in_doubt(changes) or candidates.has(id))
+    not ledger.open.has(id) and ledger.has_keys_of(changes)
   }
 
   claim ledger.has_only_accepted_since(old ledger)
@@ -51,6 +48,7 @@ internal fn reconsider<K: Key + Copy + Owned>(
   claim refuses_nothing_that_fits(result, old waitlist, ledger)
   claim lets_nobody_overtake(result, old waitlist)
 
+  candidates = waitlist.candidates(changed, ledger)
   var decisions = List<Decision<K>>()
   prove every id, _ in waitlist.proposals {
     ledger.is_in_doubt(waitlist.proposals[id]) == was_in_doubt(id, decisions, waitlist, ledger)
@@ -158,8 +156,9 @@ fn decide<K: Key + Copy + Owned>(
   }
 
   claim match result {
-    none =>
-      ledger.is_in_doubt(changes) and identical(waitlist, old waitlist) and not ledger.open.has(id)
+    none => ledger.is_in_doubt(changes)
+      and identical(waitlist.proposals, old waitlist.proposals)
+      and not ledger.open.has(id)
     some(:admitted(admitted)) => admitted == id
       and (every key, amount in changes { (old ledger).tallies[key].fit(amount) == :certain })
       and identical(ledger.open.get(id), some(changes))
@@ -179,7 +178,10 @@ fn decide<K: Key + Copy + Owned>(
       ledger.accept(id, waitlist.remove(id))
       :admitted(id)
     }
-    :doubtful => none
+    :doubtful => {
+      waitlist.find_blocker(id, ledger)
+      none
+    }
     :hopeless => :refused(id, ledger.hopeless_keys(waitlist.remove(id)))
   }
 }

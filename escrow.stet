@@ -159,15 +159,8 @@ pub fn Bag.set_limits(edit self, key: K, limits: Limits) -> List<Decision<K>> fa
   if not limits.min <= found.count <= limits.max { fail :count_outside }
   if not found.stays_within(limits) { fail :not_now(ids.oldest_first(found.holders(none))) }
   if limits == found.limits { return [] }
-
-  // A waiting proposal can only be decided if this key is no longer in doubt for it, or has become
-  // hopeless. No other is judged again, since it may name any number of other keys.
-  var candidates = @waitlist.with_fit(key, found, :doubtful)
   @ledger.set_limits(key, limits)
-  changed = @ledger.tallies[key]
-  candidates.retain(id => changed.fit(@waitlist.proposals[id][key]) == :certain)
-  candidates.append(@waitlist.with_fit(key, changed, :hopeless))
-  admission.reconsider(edit @ledger, edit @waitlist, ids.oldest_first(candidates))
+  admission.reconsider(edit @ledger, edit @waitlist, [key])
 }
 
 // Returns none for a key that hasn't been added.
@@ -282,7 +275,7 @@ pub fn Bag.propose(edit self, amounts: [(K, Int)]) -> Answer<K> fails UnknownKey
     :doubtful => {
       id = @new_id()
       deciders = @ledger.deciders(changes)
-      @waitlist.add(id, changes)
+      @waitlist.add(id, changes, @ledger)
       :undecided(id, deciders)
     }
     :hopeless => :impossible(@ledger.hopeless_keys(changes))
@@ -393,7 +386,8 @@ pub fn Bag.revise(edit self, id: ProposalId, amounts: [(K, Int)]) -> Revision<K>
     :doubtful => {
       proof ledger.doubt_is_real(@ledger, id, changes)
       deciders = @ledger.deciders(changes)
-      @waitlist.revise(id, changes)
+      _ = @waitlist.remove(id)
+      @waitlist.add(id, changes, @ledger)
       :undecided(deciders)
     }
     :hopeless => :impossible(@ledger.hopeless_keys(changes, without: id))
@@ -419,9 +413,9 @@ fn Bag.accept_revision(edit self, id: ProposalId, take changes: Changes<K>) -> L
   }
 
   // The new amounts are held before any waiting proposal gets a turn.
-  candidates = @waitlist.competing_with(@ledger.open[id], @ledger)
+  changed = @waitlist.contested(@ledger.open[id])
   @ledger.revise(id, changes)
-  admission.reconsider(edit @ledger, edit @waitlist, candidates)
+  admission.reconsider(edit @ledger, edit @waitlist, changed)
 }
 
 // Applies all that an open proposal has left. Returns a decision for each waiting proposal
@@ -485,9 +479,9 @@ pub fn Bag.confirm_part(edit self, id: ProposalId, amounts: [(K, Int)]) -> List<
   not_held = amounts.find_where(((key, _)) => not @ledger.tallies[key].is_held(id, part[key]))
   if not_held is some(position) { fail NotHeld { position } }
 
-  candidates = @waitlist.competing_with(part, @ledger)
+  changed = @waitlist.contested(part)
   @ledger.confirm_part(id, part)
-  admission.reconsider(edit @ledger, edit @waitlist, candidates)
+  admission.reconsider(edit @ledger, edit @waitlist, changed)
 }
 
 // Drops a proposal that's open or waiting, and leaves the counts as they are. Returns decisions as
@@ -522,9 +516,9 @@ fn Bag.settle(edit self, id: ProposalId, outcome: Outcome) -> List<Decision<K>> 
   claim @has_kept_bystanders(old self, id)
 
   if not @is_open(id) { fail :unknown_proposal }
-  candidates = @waitlist.competing_with(@ledger.open[id], @ledger)
+  changed = @waitlist.contested(@ledger.open[id])
   @ledger.settle(id, outcome)
-  admission.reconsider(edit @ledger, edit @waitlist, candidates)
+  admission.reconsider(edit @ledger, edit @waitlist, changed)
 }
 
 // The claims above are written in terms of these definitions, which are never compiled.

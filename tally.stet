@@ -12,6 +12,11 @@ pub type Amount = i128
 // Whether a change fits the limits after every outcome of the open proposals, some, or none.
 pub type Fit = certain | doubtful | hopeless
 
+// The amounts from `least` to `most`, inclusive.
+internal data Span { least: Amount, most: Amount }
+
+internal fn Span.has(self, amount: Amount) -> Bool { @least <= amount <= @most }
+
 pub type Outcome = confirmed | canceled
 
 pub type Tally {
@@ -54,11 +59,20 @@ internal fn Tally.fit(self, amount: Amount, without: ProposalId? = none) -> Fit 
   claim (result == :certain) == (@limits.min <= ends.0 + amount and ends.1 + amount <= @limits.max)
   claim (result == :hopeless) == (ends.1 + amount < @limits.min or @limits.max < ends.0 + amount)
 
+  if @sure_room(without).has(amount) { return :certain }
+  if @possible_room(without).has(amount) { :doubtful } else { :hopeless }
+}
+
+// The amounts that fit after every outcome of the open proposals.
+internal fn Tally.sure_room(self, without: ProposalId? = none) -> Span {
   (lowest, highest) = @ends(without)
-  floor = i128(@limits.min)
-  ceiling = i128(@limits.max)
-  if floor - lowest <= amount <= ceiling - highest { return :certain }
-  if floor - highest <= amount <= ceiling - lowest { :doubtful } else { :hopeless }
+  Span { least: i128(@limits.min) - lowest, most: i128(@limits.max) - highest }
+}
+
+// The amounts that fit after some outcome.
+internal fn Tally.possible_room(self, without: ProposalId? = none) -> Span {
+  (lowest, highest) = @ends(without)
+  Span { least: i128(@limits.min) - highest, most: i128(@limits.max) - lowest }
 }
 
 // Returns the open proposals that would change this count.
@@ -124,11 +138,6 @@ internal fn Tally.set_limits(edit self, limits: Limits) {
   claim @is_after_new_limits(old self, limits)
 
   @limits = limits
-}
-
-// Whether an amount is more than half of what this count is sure to have room for.
-pub spec fn Tally.is_tight_for(self, amount: Amount) -> Bool {
-  @lowest + 2 * amount < @limits.min or @limits.max < @highest + 2 * amount
 }
 
 pub spec fn Tally.is_widening_of(self, before: Tally) -> Bool {

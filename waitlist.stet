@@ -1,86 +1,49 @@
-// The proposals that are undecided, with an index by key and by size, so that settling a proposal
-// only has to look at those that are short of room in one of its keys.
+// The proposals that are undecided. Each waits for one of the keys that it's in doubt on, called
+// its blocker, and isn't judged again until that key is sure to have room for it, or some key
+// can't.
 
 import ./ids { ProposalId }
 import ./ledger { Changes, Ledger }
-import ./tally { Amount, Fit, Tally }
+import ./line { Ask, Line, Role }
+import ./tally { Amount }
 
-// The proposals that name one key, grouped by their rounded amounts. There are few groups, however
-// many different amounts there are.
-type Groups = Map<Amount, Set<ProposalId>>
+type Watch<K: Key + Copy + Owned> { blocker: K, amount: Amount }
 
 pub type Waitlist<K: Key + Copy + Owned> {
   pub readonly proposals: Map<ProposalId, Changes<K>>,
-  by_key: Map<K, Groups>,
+  watches: Map<ProposalId, Watch<K>>,
+  lines: Map<K, Line>,
 }
-  // A proposal is listed under each of its keys, by its rounded amount, and nowhere else.
+  // A proposal is in line for each of its keys, with its amount, and nowhere else.
   claim every key: K {
-    every size: Amount {
-      every id: ProposalId {
-        is_listed(@by_key, key, size, id)
-          == (@proposals.has(id) and has_size(@proposals[id], key, size))
-      }
+    every id: ProposalId {
+      ask_in(@lines, key, id)?.amount == @proposals.get(id)?.get(key)
     }
   }
-  claim has_no_empty_entries(@by_key)
+  claim every _, line in @lines { not line.asks.is_empty() }
 
-// Rounds away from 0 to a power of two, if an Amount can hold it. So if the result fits a key, the
-// amount does too.
-fn rounded(amount: Amount) -> Amount {
-  claim 0 <= amount <= result <= 2 * amount or 2 * amount <= result <= amount <= 0
-
-  for bit in 0..127 {
-    size = i128(1) << bit
-    if -size <= amount <= size { return size * amount.sign() }
-  }
-
-  amount
-}
-
-spec fn is_listed<K: Key + Copy + Owned>(
-  by_key: Map<K, Groups>,
-  key: K,
-  size: Amount,
-  id: ProposalId,
-) -> Bool {
-  by_key.has(key) and by_key[key].has(size) and by_key[key][size].has(id)
-}
-
-spec fn has_size<K: Key + Copy + Owned>(changes: Changes<K>, key: K, size: Amount) -> Bool {
-  changes.has(key) and rounded(changes[key]) == size
-}
-
-spec fn has_no_empty_entries<K: Key + Copy + Owned>(by_key: Map<K, Groups>) -> Bool {
-  every _, groups in by_key {
-    not groups.is_empty() and every _, group in groups { not group.is_empty() }
-  }
+spec fn ask_in<K: Key + Copy + Owned>(lines: Map<K, Line>, key: K, id: ProposalId) -> Ask? {
+  if lines.has(key) and lines[key].asks.has(id) { lines[key].asks[id] } else { none }
 }
 
 internal fn Waitlist.new() -> Waitlist<K> {
   claim result.proposals.is_empty()
 
-  Waitlist { proposals: Map(), by_key: Map() }
+  Waitlist { proposals: Map(), watches: Map(), lines: Map() }
 }
 
-internal fn Waitlist.add(edit self, id: ProposalId, take changes: Changes<K>) {
-  proved require not @proposals.has(id)
+// The line is ordered by id, so a revised proposal that's added again keeps its place.
+internal fn Waitlist.add(edit self, id: ProposalId, take changes: Changes<K>, ledger: Ledger<K>) {
+  proved require not @proposals.has(id) and ledger.is_in_doubt(changes)
   claim identical(@proposals.get(id), some(old changes)) and @has_other_proposals_of(old self, id)
 
+  blocker = ledger.doubtful_keys(changes)[0]
   for key, amount in changes {
-    invariant has_no_empty_entries(@by_key)
-    invariant every each: K {
-      every size: Amount {
-        every other: ProposalId {
-          is_listed(@by_key, each, size, other)
-            == (is_listed(old @by_key, each, size, other)
-              or (other == id and has_size(changes, each, size) and not _rest.has(each)))
-        }
-      }
-    }
-
-    @by_key.get_or_insert(key, Map()).get_or_insert(rounded(amount), Set()).add(id)
+    role: Role = if key == blocker { :blocking } else { :unchecked }
+    @lines.get_or_insert(key, Line.new()).put(id, Ask { role, amount })
   }
 
+  @watches[id] = Watch { amount: changes[blocker], blocker }
   @proposals[id] = changes
 }
 
@@ -91,125 +54,48 @@ internal fn Waitlist.remove(edit self, id: ProposalId) -> Changes<K> {
   claim not @proposals.has(id) and @has_other_proposals_of(old self, id)
 
   changes = @proposals.swap_remove(id) else never
-  for key, amount in changes {
-    invariant has_no_empty_entries(@by_key)
-    invariant every each: K {
-      every size: Amount {
-        every other: ProposalId {
-          is_listed(@by_key, each, size, other)
-            == (is_listed(old @by_key, each, size, other)
-              and not (other == id and has_size(changes, each, size) and not _rest.has(each)))
-        }
-      }
-    }
-
-    unlist(edit @by_key, key, rounded(amount), id)
+  @watches.swap_remove(id)
+  for key, _ in changes {
+    edit line = @lines[key]
+    line.remove(id)
+    if line.asks.is_empty() { @lines.swap_remove(key) }
   }
 
   changes
 }
 
-// The line is ordered by id, so the proposal keeps its place.
-internal fn Waitlist.revise(edit self, id: ProposalId, take changes: Changes<K>) {
-  proved require @proposals.has(id)
-  claim identical(@proposals.get(id), some(old changes)) and @has_other_proposals_of(old self, id)
-
-  _ = @remove(id)
-  @add(id, changes)
+// Returns those of these keys that some waiting proposal names.
+internal fn Waitlist.contested(self, changes: Changes<K>) -> List<K> {
+  changes.filter_map((key, _) => if @lines.has(key) { key } else { none })
 }
 
-fn unlist<K: Key + Copy + Owned>(
-  edit by_key: Map<K, Groups>,
-  key: K,
-  size: Amount,
-  id: ProposalId,
-) {
-  proved require is_listed(by_key, key, size, id) and has_no_empty_entries(by_key)
-  claim has_no_empty_entries(by_key)
-  claim every each: K {
-    every other_size: Amount {
-      every other: ProposalId {
-        is_listed(by_key, each, other_size, other)
-          == (is_listed(old by_key, each, other_size, other)
-            and (each, other_size, other) != (key, size, id))
-      }
-    }
-  }
-
-  edit groups = by_key[key]
-  groups[size].swap_remove(id)
-  if groups[size].is_empty() { groups.swap_remove(size) }
-  if groups.is_empty() { by_key.swap_remove(key) }
-}
-
-// Returns the proposals that may be decided when these held amounts are confirmed or released,
-// oldest first.
-internal fn Waitlist.competing_with(
-  self,
-  changes: Changes<K>,
-  ledger: Ledger<K>,
-) -> List<ProposalId> {
-  proved require ledger.has_keys_of(changes)
-  claim every id, waiting in @proposals {
-    if ledger.depends_on(waiting, changes) { result.has(id) }
-  }
-
-  // Sharing a key that has plenty to spare isn't a reason to judge a proposal again.
-  claim every id in result {
-    @proposals.has(id) and any key, held in changes {
-      held != 0 and ledger.tallies[key].is_tight_for(@amount(id, key))
-    }
-  }
-
+// Returns the proposals that may be decided now that these keys have changed, oldest first.
+internal fn Waitlist.candidates(self, changed: [K], ledger: Ledger<K>) -> List<ProposalId> {
+  proved require every key in changed { ledger.tallies.has(key) }
   claim ids.is_oldest_first(result)
 
   var found = List<ProposalId>()
-  for key, held in changes {
-    invariant every id: ProposalId {
-      found.has(id) == any each, change in changes {
-        not _rest.has(each) and change != 0 and @is_short(id, each, ledger.tallies[each])
-      }
-    }
-
-    if held != 0 { found.append(@short_of(key, ledger.tallies[key])) }
+  for key in changed {
+    line = @lines.get(key) else continue
+    tally = ledger.tallies[key]
+    found.append(line.inside(:blocking, tally.sure_room()))
+    for role in Role.all { found.append(line.outside(role, tally.possible_room())) }
   }
 
   ids.oldest_first(found)
 }
 
-// Returns the proposals whose amounts for a key are doubtful, or those whose amounts are hopeless.
-internal fn Waitlist.with_fit(self, key: K, tally: Tally, fit: Fit) -> List<ProposalId> {
-  proved require fit != :certain
-  claim every id: ProposalId { result.has(id) == (tally.fit(@amount(id, key)) == fit) }
+// Has a proposal that's in doubt wait for another key, if its blocker now has room for it.
+internal fn Waitlist.find_blocker(edit self, id: ProposalId, ledger: Ledger<K>) {
+  proved require @proposals.has(id) and ledger.is_in_doubt(@proposals[id])
+  claim identical(@proposals, old @proposals)
 
-  @short_of(key, tally).filter(id => tally.fit(@proposals[id][key]) == fit)
-}
-
-// Returns the proposals whose rounded amounts might not fit a key.
-fn Waitlist.short_of(self, key: K, tally: Tally) -> List<ProposalId> {
-  claim every id: ProposalId { result.has(id) == @is_short(id, key, tally) }
-
-  prove every id, changes in @proposals {
-    if changes.has(key) { is_listed(@by_key, key, rounded(changes[key]), id) }
-  }
-
-  var found = List<ProposalId>()
-  groups = @by_key.get(key) else return found
-  for size, group in groups {
-    invariant every id: ProposalId {
-      found.has(id) == (@is_short(id, key, tally) and not _rest.has(rounded(@amount(id, key))))
-    }
-
-    if tally.fit(size) != :certain { found.append(group.keys()) }
-  }
-
-  found
-}
-
-spec fn Waitlist.is_short(self, id: ProposalId, key: K, tally: Tally) -> Bool {
-  @proposals.has(id)
-    and @proposals[id].has(key)
-    and tally.fit(rounded(@proposals[id][key])) != :certain
+  edit watch = @watches[id]
+  if ledger.tallies[watch.blocker].fit(watch.amount) != :certain { return }
+  @lines[watch.blocker].put(id, Ask { role: :unchecked, amount: watch.amount })
+  watch.blocker = ledger.doubtful_keys(@proposals[id])[0]
+  watch.amount = @proposals[id][watch.blocker]
+  @lines[watch.blocker].put(id, Ask { role: :blocking, amount: watch.amount })
 }
 
 // What a waiting proposal would add to a key.
