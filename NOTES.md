@@ -21,8 +21,9 @@ None.
 8. A waiting proposal is judged by the same rule as a new one. It isn't refused if it fits the
    confirmed counts, or passed over for a later waiting one that asks for as much.
 9. A settlement, a revision, a part or a change of limits isn't slowed by waiting proposals that
-   have plenty of room in its keys, or that stay in doubt on them, however long the queue is. A
-   change of limits isn't slowed by the number of other keys.
+   have plenty of room in its keys, or that stay in doubt on them, however long the queue is. Over
+   a run of calls, none of those is slowed by the number of other keys, even if one waiting proposal
+   names them all, and in whatever order they're taken.
 10. An open proposal never loses what it holds by asking to revise. Asking for less, with each key
     between 0 and what's left, is always accepted.
 11. Changing a key's limits never changes a confirmed count, another key's limits or what an open

@@ -48,6 +48,7 @@ internal fn reconsider<K: Key + Copy + Owned>(
   claim refuses_nothing_that_fits(result, old waitlist, ledger)
   claim lets_nobody_overtake(result, old waitlist)
 
+  waitlist.uncheck(changed, ledger)
   candidates = waitlist.candidates(changed, ledger)
   var decisions = List<Decision<K>>()
   prove every id, _ in waitlist.proposals {
@@ -103,7 +104,7 @@ internal fn reconsider<K: Key + Copy + Owned>(
       more_is_unsafe_too(earlier, id, old waitlist, ledger)
     }
 
-    if decide(edit ledger, edit waitlist, id) is some(decision) {
+    if decide(edit ledger, edit waitlist, id, changed) is some(decision) {
       prove if decision is :refused(_, keys) {
         every key: K {
           if keys.has(key) {
@@ -132,6 +133,7 @@ fn decide<K: Key + Copy + Owned>(
   edit ledger: Ledger<K>,
   edit waitlist: Waitlist<K>,
   id: ProposalId,
+  changed: [K],
 ) -> Decision<K>? {
   proved require waitlist.proposals.has(id) and not ledger.open.has(id)
   proved require ledger.has_keys_of(waitlist.proposals[id])
@@ -173,15 +175,15 @@ fn decide<K: Key + Copy + Owned>(
       and not waitlist.proposals.has(id)
   }
 
-  match ledger.fit(waitlist.proposals[id]) {
+  match waitlist.judge(id, changed, ledger) {
     :certain => {
-      ledger.accept(id, waitlist.remove(id))
+      admitted = waitlist.remove(id)
+      taken = waitlist.contested(admitted)
+      ledger.accept(id, admitted)
+      waitlist.uncheck(taken, ledger)
       :admitted(id)
     }
-    :doubtful => {
-      waitlist.find_blocker(id, ledger)
-      none
-    }
+    :doubtful => none
     :hopeless => :refused(id, ledger.hopeless_keys(waitlist.remove(id)))
   }
 }

@@ -269,7 +269,9 @@ pub fn Bag.propose(edit self, amounts: [(K, Int)]) -> Answer<K> fails UnknownKey
   match @ledger.fit(changes) {
     :certain => {
       id = @new_id()
+      taken = @waitlist.contested(changes)
       @ledger.accept(id, changes)
+      @waitlist.uncheck(taken, @ledger)
       :accepted(id)
     }
     :doubtful => {
@@ -408,12 +410,14 @@ fn Bag.accept_revision(edit self, id: ProposalId, take changes: Changes<K>) -> L
   // A waiting proposal has nothing to release, so accepting it can't decide another.
   if @is_waiting(id) {
     _ = @waitlist.remove(id)
+    taken = @waitlist.contested(changes)
     @ledger.revise(id, changes)
+    @waitlist.uncheck(taken, @ledger)
     return []
   }
 
   // The new amounts are held before any waiting proposal gets a turn.
-  changed = @waitlist.contested(@ledger.open[id])
+  changed = @waitlist.contested(@ledger.open[id]) + @waitlist.contested(changes)
   @ledger.revise(id, changes)
   admission.reconsider(edit @ledger, edit @waitlist, changed)
 }

@@ -599,3 +599,14 @@ test "new limits can change which open proposals a waiting one depends on" {
   expect bag.set_limits("nuts", Limits { min: -1 }).is_empty() and bag.waiting_on(both) == [bolts]
   expect bag.cancel(bolts) == [:admitted(both)]
 }
+
+test "a key that had room for a waiting proposal is checked again once that room is taken" {
+  var bag = hardware()
+  nuts = bag.accepted([("nuts", -5)])
+  both = bag.waiting([("nuts", -1), ("bolts", -1)])
+  bolts = bag.accepted([("bolts", -5)])
+  expect bag.cancel(nuts).is_empty() and bag.waiting_on(both) == [bolts]
+  more_nuts = bag.accepted([("nuts", -5)])
+  expect bag.cancel(bolts).is_empty() and bag.waiting_on(both) == [more_nuts]
+  expect bag.cancel(more_nuts) == [:admitted(both)]
+}

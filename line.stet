@@ -1,7 +1,7 @@
 // The waiting proposals that name one key, sorted by what they ask of it. When the key's range or
 // its limits move, those that it matters to are found without looking at the rest.
 
-import sorted { SortedMap }
+import sorted { Iter, SortedMap }
 import ./ids { ProposalId }
 import ./tally { Amount, Span }
 
@@ -11,26 +11,29 @@ internal type Role =
   | blocking
   // It may or may not be in doubt. That doesn't matter until the blocking key no longer is.
   | unchecked
+  // It's sure to have room, so it needn't be checked again until some of that is taken.
+  | cleared
 
 internal data Ask { role: Role, amount: Amount }
 
-// An ask's role, its amount and its proposal's number.
-type Place = (Int, Amount, Int)
+// The amounts and the proposals' numbers of the asks that have one role.
+type Order = SortedMap<(Amount, Int), ()>
 
-fn Ask.place(self, id: ProposalId) -> Place { (Int(@role), @amount, id.number) }
-
-internal type Line { internal readonly asks: Map<ProposalId, Ask>, order: SortedMap<Place, ()> }
-  claim @order.is_valid() and @order.size == @asks.size
-  claim every id, ask in @asks { @order.has(ask.place(id)) }
-  claim every entry in @order.entries() {
-    id = ProposalId { number: entry.key.2 }
-    @asks.has(id) and @asks[id].place(id) == entry.key
+internal type Line { internal readonly asks: Map<ProposalId, Ask>, by_role: [Order; 3] }
+  claim every order in @by_role { order.is_valid() }
+  claim @asks.size == @by_role[0].size + @by_role[1].size + @by_role[2].size
+  claim every role: Role {
+    every amount: Amount {
+      every id: ProposalId {
+        @by_role[Int(role)].has((amount, id.number)) == (@asks.get(id) == Ask { role, amount })
+      }
+    }
   }
 
 internal fn Line.new() -> Line {
   claim result.asks.is_empty()
 
-  Line { asks: Map(), order: SortedMap.new() }
+  Line { asks: Map(), by_role: [Order.new(), Order.new(), Order.new()] }
 }
 
 // Adds a proposal's ask, or replaces the one that it has.
@@ -39,8 +42,11 @@ internal fn Line.put(edit self, id: ProposalId, ask: Ask) {
     @asks.get(each) == if each == id { some(ask) } else { (old @asks).get(each) }
   }
 
-  if @asks.put(id, ask) is some(earlier) { _ = @order.remove(earlier.place(id)) }
-  _ = @order.put(ask.place(id), ())
+  if @asks.put(id, ask) is some(earlier) {
+    _ = @by_role[Int(earlier.role)].remove((earlier.amount, id.number))
+  }
+
+  _ = @by_role[Int(ask.role)].put((ask.amount, id.number), ())
 }
 
 internal fn Line.remove(edit self, id: ProposalId) {
@@ -50,7 +56,7 @@ internal fn Line.remove(edit self, id: ProposalId) {
   }
 
   ask = @asks.swap_remove(id) else never
-  _ = @order.remove(ask.place(id))
+  _ = @by_role[Int(ask.role)].remove((ask.amount, id.number))
 }
 
 // Returns the proposals with this role whose amounts are in a span.
@@ -59,19 +65,24 @@ internal fn Line.inside(self, role: Role, span: Span) -> List<ProposalId> {
     result.has(id) == (@asks.get(id) is some(ask) and ask.role == role and span.has(ask.amount))
   }
 
-  @order.iter()
-    .at_least((Int(role), span.least, Int.min_value()))
-    .at_most((Int(role), span.most, Int.max_value()))
-    .map((place, _) => ProposalId { number: place.2 })
+  ids_in(
+    @by_role[Int(role)].iter()
+      .at_least((span.least, Int.min_value()))
+      .at_most((span.most, Int.max_value()))
+  )
 }
 
 // Returns the proposals with this role whose amounts aren't in a span.
 internal fn Line.outside(self, role: Role, span: Span) -> List<ProposalId> {
-  proved require Amount.min_value() < span.least and span.most < Amount.max_value()
   claim every id: ProposalId {
     result.has(id) == (@asks.get(id) is some(ask) and ask.role == role and not span.has(ask.amount))
   }
 
-  @inside(role, Span { least: Amount.min_value(), most: span.least - 1 })
-    + @inside(role, Span { least: span.most + 1, most: Amount.max_value() })
+  all = @by_role[Int(role)].iter()
+  ids_in(all.less_than((span.least, Int.min_value())))
+    + ids_in(all.greater_than((span.most, Int.max_value())))
+}
+
+fn ids_in(places: Iter<(Amount, Int), ()>) -> List<ProposalId> {
+  places.map((place, _) => ProposalId { number: place.1 })
 }

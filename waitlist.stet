@@ -1,13 +1,14 @@
 // The proposals that are undecided. Each waits for one of the keys that it's in doubt on, called
 // its blocker, and isn't judged again until that key is sure to have room for it, or some key
-// can't.
+// can't. It also remembers which keys are left to check, so that a change to one key doesn't pay
+// for the others.
 
 import ./ids { ProposalId }
 import ./ledger { Changes, Ledger }
 import ./line { Ask, Line, Role }
-import ./tally { Amount }
+import ./tally { Amount, Fit }
 
-type Watch<K: Key + Copy + Owned> { blocker: K, amount: Amount }
+type Watch<K: Key + Copy + Owned> { blocker: K, amount: Amount, unchecked: List<K> }
 
 pub type Waitlist<K: Key + Copy + Owned> {
   pub readonly proposals: Map<ProposalId, Changes<K>>,
@@ -37,13 +38,21 @@ internal fn Waitlist.add(edit self, id: ProposalId, take changes: Changes<K>, le
   proved require not @proposals.has(id) and ledger.is_in_doubt(changes)
   claim identical(@proposals.get(id), some(old changes)) and @has_other_proposals_of(old self, id)
 
-  blocker = ledger.doubtful_keys(changes)[0]
+  var unchecked = ledger.doubtful_keys(changes)
+  blocker = unchecked.pop() else never
   for key, amount in changes {
-    role: Role = if key == blocker { :blocking } else { :unchecked }
+    role: Role = if key == blocker {
+      :blocking
+    } else if ledger.tallies[key].fit(amount) == :certain {
+      :cleared
+    } else {
+      :unchecked
+    }
+
     @lines.get_or_insert(key, Line.new()).put(id, Ask { role, amount })
   }
 
-  @watches[id] = Watch { amount: changes[blocker], blocker }
+  @watches[id] = Watch { amount: changes[blocker], blocker, unchecked }
   @proposals[id] = changes
 }
 
@@ -69,6 +78,22 @@ internal fn Waitlist.contested(self, changes: Changes<K>) -> List<K> {
   changes.filter_map((key, _) => if @lines.has(key) { key } else { none })
 }
 
+// This has to follow any change that may take away some of these keys' sure room.
+internal fn Waitlist.uncheck(edit self, keys: [K], ledger: Ledger<K>) {
+  proved require every key in keys { ledger.tallies.has(key) }
+  claim identical(@proposals, old @proposals)
+
+  for key in keys {
+    line = @lines.get(key) else continue
+    for id in line.outside(:cleared, ledger.tallies[key].sure_room()) { @uncheck_one(id, key) }
+  }
+}
+
+fn Waitlist.uncheck_one(edit self, id: ProposalId, key: K) {
+  @lines[key].put(id, Ask { role: :unchecked, amount: @proposals[id][key] })
+  @watches[id].unchecked.push(key)
+}
+
 // Returns the proposals that may be decided now that these keys have changed, oldest first.
 internal fn Waitlist.candidates(self, changed: [K], ledger: Ledger<K>) -> List<ProposalId> {
   proved require every key in changed { ledger.tallies.has(key) }
@@ -79,23 +104,43 @@ internal fn Waitlist.candidates(self, changed: [K], ledger: Ledger<K>) -> List<P
     line = @lines.get(key) else continue
     tally = ledger.tallies[key]
     found.append(line.inside(:blocking, tally.sure_room()))
-    for role in Role.all { found.append(line.outside(role, tally.possible_room())) }
+    found.append(line.outside(:blocking, tally.possible_room()))
+    found.append(line.outside(:unchecked, tally.possible_room()))
   }
 
   ids.oldest_first(found)
 }
 
-// Has a proposal that's in doubt wait for another key, if its blocker now has room for it.
-internal fn Waitlist.find_blocker(edit self, id: ProposalId, ledger: Ledger<K>) {
-  proved require @proposals.has(id) and ledger.is_in_doubt(@proposals[id])
+// Gives the answer that `Ledger.fit` would, without going through all of the proposal's keys. If
+// that's doubtful, the proposal is left waiting for a key that's in doubt.
+internal fn Waitlist.judge(edit self, id: ProposalId, changed: [K], ledger: Ledger<K>) -> Fit {
+  proved require @proposals.has(id)
   claim identical(@proposals, old @proposals)
 
+  // Apart from the blocker, a hopeless key would be in both of these lists.
+  watch = @watches[id]
+  suspects = if watch.unchecked.size < changed.size { watch.unchecked[..] } else { changed }
+  if not suspects.is_empty() and ledger.is_hopeless_on(suspects, @proposals[id]) {
+    return :hopeless
+  }
+
+  var fit = ledger.tallies[watch.blocker].fit(watch.amount)
+  for _ in 0..watch.unchecked.size {
+    if fit != :certain { break }
+    fit = @clear_blocker(id, ledger)
+  }
+
+  fit
+}
+
+// Has a proposal wait for its next unchecked key instead, and returns how it fits that one.
+fn Waitlist.clear_blocker(edit self, id: ProposalId, ledger: Ledger<K>) -> Fit {
   edit watch = @watches[id]
-  if ledger.tallies[watch.blocker].fit(watch.amount) != :certain { return }
-  @lines[watch.blocker].put(id, Ask { role: :unchecked, amount: watch.amount })
-  watch.blocker = ledger.doubtful_keys(@proposals[id])[0]
+  @lines[watch.blocker].put(id, Ask { role: :cleared, amount: watch.amount })
+  watch.blocker = watch.unchecked.pop() else never
   watch.amount = @proposals[id][watch.blocker]
   @lines[watch.blocker].put(id, Ask { role: :blocking, amount: watch.amount })
+  ledger.tallies[watch.blocker].fit(watch.amount)
 }
 
 // What a waiting proposal would add to a key.
