@@ -29,6 +29,8 @@ None.
 11. Changing a key's limits never changes a confirmed count, another key's limits or what an open
     proposal has left. A change that fails leaves the bag just as it was.
 12. A program that imports the package can be released, whatever its type of key.
+13. A key's memory follows the proposals that are open or waiting on it now, and not its busiest
+    moment. So does the bag's, apart from a fixed amount for each key.
 
 ## Other rules
 - Both limits are inclusive, and either may be negative. A key can't be removed.

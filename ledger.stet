@@ -1,6 +1,7 @@
 // The tallies of all the keys, and the open proposals that hold amounts in them.
 
 import ./ids { ProposalId }
+import ./peak { Peak, trim }
 import ./tally { Amount, Fit, Limits, Outcome, Tally }
 
 // What a proposal adds to each key that it names.
@@ -36,6 +37,7 @@ pub spec fn total_for<K: Key + Copy + Owned>(key: K, amounts: [(K, Int)]) -> Int
 pub type Ledger<K: Key + Copy + Owned> {
   pub readonly tallies: Map<K, Tally>,
   pub readonly open: Map<ProposalId, Changes<K>>,
+  most_open: Peak,
 }
   // An open proposal holds its amount in every one of its keys, and nothing else is held.
   claim every id, changes in @open {
@@ -48,7 +50,7 @@ pub type Ledger<K: Key + Copy + Owned> {
 internal fn Ledger.new() -> Ledger<K> {
   claim result.tallies.is_empty() and result.open.is_empty()
 
-  Ledger { tallies: Map(), open: Map() }
+  Ledger { tallies: Map(), open: Map(), most_open: Peak.new() }
 }
 
 internal fn Ledger.add_key(edit self, key: K, take tally: Tally) {
@@ -276,6 +278,7 @@ internal fn Ledger.settle(edit self, id: ProposalId, outcome: Outcome) {
   }
 
   changes = @open.swap_remove(id) else never
+  trim(edit @open, edit @most_open)
   for key, _ in changes {
     invariant every each: K { @tallies.has(each) == (old @tallies).has(each) }
     invariant every each, before in old @tallies {

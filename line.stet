@@ -3,6 +3,7 @@
 
 import sorted { Iter, SortedMap }
 import ./ids { ProposalId }
+import ./peak { Peak, trim }
 import ./tally { Amount, Span }
 
 // What a key is to a waiting proposal.
@@ -19,7 +20,11 @@ internal data Ask { role: Role, amount: Amount }
 // The amounts and the proposals' numbers of the asks that have one role.
 type Order = SortedMap<(Amount, Int), ()>
 
-internal type Line { internal readonly asks: Map<ProposalId, Ask>, by_role: [Order; 3] }
+internal type Line {
+  internal readonly asks: Map<ProposalId, Ask>,
+  by_role: [Order; 3],
+  most_asks: Peak,
+}
   claim every order in @by_role { order.is_valid() }
   claim @asks.size == @by_role[0].size + @by_role[1].size + @by_role[2].size
   claim every role: Role {
@@ -33,7 +38,7 @@ internal type Line { internal readonly asks: Map<ProposalId, Ask>, by_role: [Ord
 internal fn Line.new() -> Line {
   claim result.asks.is_empty()
 
-  Line { asks: Map(), by_role: [Order.new(), Order.new(), Order.new()] }
+  Line { asks: Map(), by_role: [Order.new(), Order.new(), Order.new()], most_asks: Peak.new() }
 }
 
 // Adds a proposal's ask, or replaces the one that it has.
@@ -57,6 +62,9 @@ internal fn Line.remove(edit self, id: ProposalId) {
 
   ask = @asks.swap_remove(id) else never
   _ = @by_role[Int(ask.role)].remove((ask.amount, id.number))
+
+  // A SortedMap has no `shrink_to_fit`, but a copy has no spare capacity.
+  if trim(edit @asks, edit @most_asks) { @by_role = copy @by_role }
 }
 
 // Returns the proposals with this role whose amounts are in a span.

@@ -1,6 +1,7 @@
 // One key's count, and the amounts that open proposals hold against it.
 
 import ./ids { ProposalId }
+import ./peak { Peak, trim }
 
 // The least and the most that a count may be. Both are allowed.
 pub data Limits { min: Int = 0, max: Int = Int.max_value() }
@@ -25,6 +26,7 @@ pub type Tally {
   pub readonly lowest: Int,
   pub readonly highest: Int,
   pub readonly holds: Map<ProposalId, Amount>,
+  most_holds: Peak,
 }
   claim @limits.min <= @lowest <= @count <= @highest <= @limits.max
   // The lowest count is reached by confirming just the withdrawals, and the highest by confirming
@@ -40,7 +42,7 @@ internal fn Tally.of(count: Int, limits: Limits) -> Tally? {
   }
 
   if not limits.min <= count <= limits.max { return none }
-  Tally { limits, count, lowest: count, highest: count, holds: Map() }
+  Tally { limits, count, lowest: count, highest: count, holds: Map(), most_holds: Peak.new() }
 }
 
 // Returns the lowest and highest counts that the holds could reach, leaving out one proposal's.
@@ -100,6 +102,7 @@ internal fn Tally.settle(edit self, id: ProposalId, outcome: Outcome) {
   claim @is_after_settling(old self, id, outcome)
 
   amount = @holds.swap_remove(id) else never
+  trim(edit @holds, edit @most_holds)
   prove @lowest - min(amount, 0) <= @count <= @highest - max(amount, 0)
   match outcome {
     :confirmed => {

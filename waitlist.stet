@@ -6,6 +6,7 @@
 import ./ids { ProposalId }
 import ./ledger { Changes, Ledger }
 import ./line { Ask, Line, Role }
+import ./peak { Peak, trim }
 import ./tally { Amount, Fit }
 
 type Watch<K: Key + Copy + Owned> { blocker: K, amount: Amount, unchecked: List<K> }
@@ -14,6 +15,8 @@ pub type Waitlist<K: Key + Copy + Owned> {
   pub readonly proposals: Map<ProposalId, Changes<K>>,
   watches: Map<ProposalId, Watch<K>>,
   lines: Map<K, Line>,
+  most_proposals: Peak,
+  most_lines: Peak,
 }
   // A proposal is in line for each of its keys, with its amount, and nowhere else.
   claim every key: K {
@@ -30,7 +33,13 @@ spec fn ask_in<K: Key + Copy + Owned>(lines: Map<K, Line>, key: K, id: ProposalI
 internal fn Waitlist.new() -> Waitlist<K> {
   claim result.proposals.is_empty()
 
-  Waitlist { proposals: Map(), watches: Map(), lines: Map() }
+  Waitlist {
+    proposals: Map(),
+    watches: Map(),
+    lines: Map(),
+    most_proposals: Peak.new(),
+    most_lines: Peak.new(),
+  }
 }
 
 // The line is ordered by id, so a revised proposal that's added again keeps its place.
@@ -64,10 +73,14 @@ internal fn Waitlist.remove(edit self, id: ProposalId) -> Changes<K> {
 
   changes = @proposals.swap_remove(id) else never
   @watches.swap_remove(id)
+  if trim(edit @proposals, edit @most_proposals) { @watches.shrink_to_fit() }
   for key, _ in changes {
     edit line = @lines[key]
     line.remove(id)
-    if line.asks.is_empty() { @lines.swap_remove(key) }
+    if line.asks.is_empty() {
+      @lines.swap_remove(key)
+      trim(edit @lines, edit @most_lines)
+    }
   }
 
   changes
