@@ -29,11 +29,12 @@ internal fn reconsider<K: Key + Copy + Owned>(
   changed: [K],
 ) -> List<Decision<K>> {
   proved require every key in changed { ledger.tallies.has(key) }
+  proved require waitlist.is_current(ledger, changed)
   proved require every id, changes in waitlist.proposals {
     not ledger.open.has(id) and ledger.has_keys_of(changes)
   }
 
-  claim ledger.has_only_accepted_since(old ledger)
+  claim ledger.has_only_accepted_since(old ledger) and waitlist.is_current(ledger, [])
   claim every id, changes in waitlist.proposals {
     not ledger.open.has(id) and ledger.is_in_doubt(changes)
   }
@@ -52,14 +53,21 @@ internal fn reconsider<K: Key + Copy + Owned>(
   candidates = waitlist.candidates(changed, ledger)
   var decisions = List<Decision<K>>()
   prove every id, _ in waitlist.proposals {
-    ledger.is_in_doubt(waitlist.proposals[id]) == was_in_doubt(id, decisions, waitlist, ledger)
+    ledger.is_in_doubt(waitlist.proposals[id]) == was_in_doubt(id, decisions, old waitlist, ledger)
   } by {
-    turn_is_now(id, decisions, waitlist, ledger)
+    turn_is_now(id, decisions, old waitlist, ledger)
   }
 
   for at, id in candidates {
     invariant ledger.has_only_accepted_since(old ledger)
     invariant every i in at..candidates.size { waitlist.proposals.has(candidates[i]) }
+    invariant waitlist.is_current(ledger, changed) and waitlist.clears_only_what_fits(ledger)
+    invariant every key: K {
+      every each: ProposalId {
+        if waitlist.is_stale(each, key, ledger) { candidates[at..].has(each) }
+      }
+    }
+
     invariant every each, changes in waitlist.proposals {
       not ledger.open.has(each)
         and ledger.has_keys_of(changes)
@@ -137,6 +145,7 @@ fn decide<K: Key + Copy + Owned>(
 ) -> Decision<K>? {
   proved require waitlist.proposals.has(id) and not ledger.open.has(id)
   proved require ledger.has_keys_of(waitlist.proposals[id])
+  proved require waitlist.is_current(ledger, changed) and waitlist.clears_only_what_fits(ledger)
 
   // Nobody is served ahead of an earlier proposal that could be decided.
   proved require every earlier, changes in waitlist.proposals {
@@ -148,6 +157,15 @@ fn decide<K: Key + Copy + Owned>(
   claim waitlist.has_other_proposals_of(old waitlist, id)
   claim every _, changes in old waitlist.proposals {
     if (old ledger).is_in_doubt(changes) { ledger.is_in_doubt(changes) }
+  }
+
+  claim waitlist.clears_only_what_fits(ledger)
+  claim every key: K {
+    every each: ProposalId {
+      if waitlist.is_stale(each, key, ledger) {
+        each != id and (old waitlist).is_stale(each, key, old ledger)
+      }
+    }
   }
 
   spec changes = (old waitlist).proposals[id]
@@ -178,14 +196,46 @@ fn decide<K: Key + Copy + Owned>(
   match waitlist.judge(id, changed, ledger) {
     :certain => {
       admitted = waitlist.remove(id)
-      taken = waitlist.contested(admitted)
-      ledger.accept(id, admitted)
-      waitlist.uncheck(taken, ledger)
+      accept(edit ledger, edit waitlist, id, admitted)
       :admitted(id)
     }
     :doubtful => none
     :hopeless => :refused(id, ledger.hopeless_keys(waitlist.remove(id)))
   }
+}
+
+// Opens a proposal that's safe, which may take room that waiting ones were sure of.
+internal fn accept<K: Key + Copy + Owned>(
+  edit ledger: Ledger<K>,
+  edit waitlist: Waitlist<K>,
+  id: ProposalId,
+  take changes: Changes<K>,
+) {
+  proved require not ledger.open.has(id) and waitlist.clears_only_what_fits(ledger)
+  proved require every key, amount in changes {
+    ledger.tallies.has(key) and ledger.tallies[key].fit(amount) == :certain
+  }
+
+  claim identical(ledger.open.get(id), some(old changes))
+    and ledger.has_other_proposals_of(old ledger, id)
+  claim ledger.has_only_accepted_since(old ledger) and ledger.has_set_aside(old ledger, old changes)
+  claim every waiting: Changes<K> {
+    if (old ledger).is_in_doubt(waiting) { ledger.is_in_doubt(waiting) }
+  }
+
+  claim identical(waitlist.proposals, old waitlist.proposals)
+    and waitlist.clears_only_what_fits(ledger)
+  claim every key: K {
+    every each: ProposalId {
+      if waitlist.is_stale(each, key, ledger) { (old waitlist).is_stale(each, key, old ledger) }
+    }
+  }
+
+  claim if (old waitlist).is_current(old ledger, []) { waitlist.is_current(ledger, []) }
+
+  taken = waitlist.contested(changes)
+  ledger.accept(id, changes)
+  waitlist.uncheck(taken, ledger)
 }
 
 pub spec fn is_in_arrival_order<K: Key + Copy + Owned>(decisions: [Decision<K>]) -> Bool {

@@ -79,6 +79,7 @@ pub type Bag<K: Key + Copy + Owned> { ledger: Ledger<K>, waitlist: Waitlist<K>, 
   claim every id, _ in @waitlist.proposals { id.number < @next_number and not @ledger.open.has(id) }
   // No proposal is left waiting once it could be accepted or refused.
   claim every _, changes in @waitlist.proposals { @ledger.is_in_doubt(changes) }
+  claim @waitlist.is_current(@ledger, [])
   // A proposal that has ended never comes back.
   claim every pub method {
     every id: ProposalId {
@@ -160,6 +161,7 @@ pub fn Bag.set_limits(edit self, key: K, limits: Limits) -> List<Decision<K>> fa
   if not found.stays_within(limits) { fail :not_now(ids.oldest_first(found.holders(none))) }
   if limits == found.limits { return [] }
   @ledger.set_limits(key, limits)
+  proof waitlist.only_changed_keys_go_stale(@waitlist, old @ledger, @ledger, [key])
   admission.reconsider(edit @ledger, edit @waitlist, [key])
 }
 
@@ -269,9 +271,7 @@ pub fn Bag.propose(edit self, amounts: [(K, Int)]) -> Answer<K> fails UnknownKey
   match @ledger.fit(changes) {
     :certain => {
       id = @new_id()
-      taken = @waitlist.contested(changes)
-      @ledger.accept(id, changes)
-      @waitlist.uncheck(taken, @ledger)
+      admission.accept(edit @ledger, edit @waitlist, id, changes)
       :accepted(id)
     }
     :doubtful => {
@@ -388,8 +388,7 @@ pub fn Bag.revise(edit self, id: ProposalId, amounts: [(K, Int)]) -> Revision<K>
     :doubtful => {
       proof ledger.doubt_is_real(@ledger, id, changes)
       deciders = @ledger.deciders(changes)
-      _ = @waitlist.remove(id)
-      @waitlist.add(id, changes, @ledger)
+      @waitlist.revise(id, changes, @ledger)
       :undecided(deciders)
     }
     :hopeless => :impossible(@ledger.hopeless_keys(changes, without: id))
@@ -410,15 +409,18 @@ fn Bag.accept_revision(edit self, id: ProposalId, take changes: Changes<K>) -> L
   // A waiting proposal has nothing to release, so accepting it can't decide another.
   if @is_waiting(id) {
     _ = @waitlist.remove(id)
-    taken = @waitlist.contested(changes)
-    @ledger.revise(id, changes)
-    @waitlist.uncheck(taken, @ledger)
+    prove every key, amount in changes {
+      @ledger.tallies[key].fit(amount, without: id) == @ledger.tallies[key].fit(amount)
+    }
+
+    admission.accept(edit @ledger, edit @waitlist, id, changes)
     return []
   }
 
   // The new amounts are held before any waiting proposal gets a turn.
   changed = @waitlist.contested(@ledger.open[id]) + @waitlist.contested(changes)
   @ledger.revise(id, changes)
+  proof waitlist.only_changed_keys_go_stale(@waitlist, old @ledger, @ledger, changed)
   admission.reconsider(edit @ledger, edit @waitlist, changed)
 }
 
@@ -485,6 +487,7 @@ pub fn Bag.confirm_part(edit self, id: ProposalId, amounts: [(K, Int)]) -> List<
 
   changed = @waitlist.contested(part)
   @ledger.confirm_part(id, part)
+  proof waitlist.only_changed_keys_go_stale(@waitlist, old @ledger, @ledger, changed)
   admission.reconsider(edit @ledger, edit @waitlist, changed)
 }
 
@@ -522,6 +525,7 @@ fn Bag.settle(edit self, id: ProposalId, outcome: Outcome) -> List<Decision<K>> 
   if not @is_open(id) { fail :unknown_proposal }
   changed = @waitlist.contested(@ledger.open[id])
   @ledger.settle(id, outcome)
+  proof waitlist.only_changed_keys_go_stale(@waitlist, old @ledger, @ledger, changed)
   admission.reconsider(edit @ledger, edit @waitlist, changed)
 }
 

@@ -293,21 +293,26 @@ internal fn Ledger.settle(edit self, id: ProposalId, outcome: Outcome) {
   }
 }
 
-// Makes these changes all that a proposal holds, whether or not it was open.
+// Makes these changes all that an open proposal holds.
 internal fn Ledger.revise(edit self, id: ProposalId, take changes: Changes<K>) {
+  proved require @open.has(id)
   proved require every key, amount in changes {
     @tallies.has(key) and @tallies[key].fit(amount, without: id) == :certain
   }
 
   claim identical(@open.get(id), some(old changes)) and @has_other_proposals_of(old self, id)
   claim @has_same_counts(old self)
+  claim every key, before in old @tallies {
+    (old @open)[id].has(key) or (old changes).has(key) or identical(@tallies[key], before)
+  }
+
   claim every waiting: Changes<K> {
     if (old self).is_in_doubt(waiting) and not (old self).is_decider(id, waiting, none) {
       @is_in_doubt(waiting)
     }
   }
 
-  if @open.has(id) { @settle(id, :canceled) }
+  @settle(id, :canceled)
   spec released = self
   @accept(id, changes)
   prove every waiting: Changes<K> {

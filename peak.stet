@@ -10,8 +10,9 @@ const small_size = 8
 
 // Call this after each removal. Once three quarters of a map's entries have gone, it frees the
 // spare capacity and returns true. Those removals pay for the copying.
-internal fn trim<K: Key, V>(edit map: Map<K, V>, edit peak: Peak) -> ignorable Bool {
-  claim identical(map, old map)
+internal fn trim<K: Key + Copy, V: Copy>(edit map: Map<K, V>, edit peak: Peak) -> ignorable Bool {
+  claim identical(map.entry_list(), (old map).entry_list()) and map.size == old map.size
+  claim every key: K { identical(map.get(key), (old map).get(key)) }
 
   peak.size = max(peak.size, map.size + 1)
   if peak.size <= small_size or map.size > peak.size / 4 { return false }
