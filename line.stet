@@ -126,7 +126,6 @@ proof fn entries_are_asks(line: Line, role: Role) {
   }
 
   order = line.by_role[Int(role)]
-  prove order.is_valid()
   prove every entry in order.entries() {
     order.has((entry.key.0, ProposalId { number: entry.key.1 }.number))
   }

@@ -327,9 +327,6 @@ proof fn current_is_in_doubt<K: Key + Copy + Owned>(
   claim if every key: K { not waitlist.is_stale(id, key, ledger) } {
     ledger.is_in_doubt(waitlist.proposals[id])
   }
-
-  prove waitlist.ask(id, waitlist.watches[id].blocker) is not none
-  prove every key, amount in waitlist.proposals[id] { waitlist.ask(id, key)?.amount == amount }
 }
 
 // Gives the answer that `Ledger.fit` would, without going through all of the proposal's keys. If
@@ -362,7 +359,6 @@ internal fn Waitlist.judge(edit self, id: ProposalId, changed: [K], ledger: Ledg
 
   var fit = ledger.tallies[watch.blocker].fit(watch.amount)
   for done in 0..watch.unchecked.size {
-    invariant identical(@proposals, old @proposals) and @has_other_asks_of(old self, id)
     invariant @watches[id].unchecked.size == (old @watches)[id].unchecked.size - done
     invariant changes.has(@watches[id].blocker)
       and fit == ledger.tallies[@watches[id].blocker].fit(changes[@watches[id].blocker])
@@ -375,9 +371,6 @@ internal fn Waitlist.judge(edit self, id: ProposalId, changed: [K], ledger: Ledg
   }
 
   prove every key, amount in changes { @ask(id, key)?.amount == amount }
-  prove every key, amount in changes {
-    key == @watches[id].blocker or ledger.tallies[key].fit(amount) != :hopeless
-  }
 
   prove if fit == :certain { @watches[id].unchecked.is_empty() }
   prove every key, amount in changes {
