@@ -6,7 +6,7 @@ part proofs/admission
 import ./ids { ProposalId }
 import ./ledger { Changes, Ledger }
 import ./tally { Amount, Fit }
-import ./waitlist { Waitlist }
+import ./waitlist { Waitlist, counts_give_the_fit }
 
 pub type Decision<K: Key + Copy + Owned> =
   // The proposal is now open, and can be confirmed at any time.
@@ -20,16 +20,15 @@ pub fn Decision.id(self) -> ProposalId {
   }
 }
 
-// Only the candidates need a look, and one pass is enough. Admitting a proposal only widens the
-// ranges of its keys, and a wider range can't make an undecided proposal either safe or
-// impossible.
+// Only the proposals that fit a changed key differently need a look, and one pass is enough.
+// Admitting a proposal only widens the ranges of its keys, and a wider range can't make an
+// undecided proposal either safe or impossible.
 internal fn reconsider<K: Key + Copy + Owned>(
   edit ledger: Ledger<K>,
   edit waitlist: Waitlist<K>,
   changed: [K],
 ) -> List<Decision<K>> {
-  proved require every key in changed { ledger.tallies.has(key) }
-  proved require waitlist.is_current(ledger, changed)
+  proved require waitlist.is_behind_on(changed, ledger)
   proved require every id, changes in waitlist.proposals {
     not ledger.open.has(id) and ledger.has_keys_of(changes)
   }
@@ -49,8 +48,13 @@ internal fn reconsider<K: Key + Copy + Owned>(
   claim refuses_nothing_that_fits(result, old waitlist, ledger)
   claim lets_nobody_overtake(result, old waitlist)
 
-  waitlist.uncheck(changed, ledger)
-  candidates = waitlist.candidates(changed, ledger)
+  candidates = ids.oldest_first(waitlist.follow(changed, ledger))
+  prove every id, changes in waitlist.proposals {
+    candidates.has(id) or ledger.is_in_doubt(changes)
+  } by {
+    counts_give_the_fit(waitlist, id, ledger)
+  }
+
   var decisions = List<Decision<K>>()
   prove every id, _ in waitlist.proposals {
     ledger.is_in_doubt(waitlist.proposals[id]) == was_in_doubt(id, decisions, old waitlist, ledger)
@@ -61,13 +65,7 @@ internal fn reconsider<K: Key + Copy + Owned>(
   for at, id in candidates {
     invariant ledger.has_only_accepted_since(old ledger)
     invariant every i in at..candidates.size { waitlist.proposals.has(candidates[i]) }
-    invariant waitlist.is_current(ledger, changed) and waitlist.clears_only_what_fits(ledger)
-    invariant every key: K {
-      every each: ProposalId {
-        if waitlist.is_stale(each, key, ledger) { candidates[at..].has(each) }
-      }
-    }
-
+    invariant waitlist.is_current(ledger, [])
     invariant every each, changes in waitlist.proposals {
       not ledger.open.has(each)
         and ledger.has_keys_of(changes)
@@ -112,7 +110,7 @@ internal fn reconsider<K: Key + Copy + Owned>(
       more_is_unsafe_too(earlier, id, old waitlist, ledger)
     }
 
-    if decide(edit ledger, edit waitlist, id, changed) is some(decision) {
+    if decide(edit ledger, edit waitlist, id) is some(decision) {
       prove if decision is :refused(_, keys) {
         every key: K {
           if keys.has(key) {
@@ -141,11 +139,10 @@ fn decide<K: Key + Copy + Owned>(
   edit ledger: Ledger<K>,
   edit waitlist: Waitlist<K>,
   id: ProposalId,
-  changed: [K],
 ) -> Decision<K>? {
   proved require waitlist.proposals.has(id) and not ledger.open.has(id)
   proved require ledger.has_keys_of(waitlist.proposals[id])
-  proved require waitlist.is_current(ledger, changed) and waitlist.clears_only_what_fits(ledger)
+  proved require waitlist.is_current(ledger, [])
 
   // Nobody is served ahead of an earlier proposal that could be decided.
   proved require every earlier, changes in waitlist.proposals {
@@ -159,14 +156,7 @@ fn decide<K: Key + Copy + Owned>(
     if (old ledger).is_in_doubt(changes) { ledger.is_in_doubt(changes) }
   }
 
-  claim waitlist.clears_only_what_fits(ledger)
-  claim every key: K {
-    every each: ProposalId {
-      if waitlist.is_stale(each, key, ledger) {
-        each != id and (old waitlist).is_stale(each, key, old ledger)
-      }
-    }
-  }
+  claim waitlist.is_current(ledger, [])
 
   spec changes = (old waitlist).proposals[id]
   claim if result is some(:admitted(_)) {
@@ -176,9 +166,8 @@ fn decide<K: Key + Copy + Owned>(
   }
 
   claim match result {
-    none => ledger.is_in_doubt(changes)
-      and identical(waitlist.proposals, old waitlist.proposals)
-      and not ledger.open.has(id)
+    none =>
+      ledger.is_in_doubt(changes) and identical(waitlist, old waitlist) and not ledger.open.has(id)
     some(:admitted(admitted)) => admitted == id
       and (every key, amount in changes { (old ledger).tallies[key].fit(amount) == :certain })
       and identical(ledger.open.get(id), some(changes))
@@ -193,7 +182,8 @@ fn decide<K: Key + Copy + Owned>(
       and not waitlist.proposals.has(id)
   }
 
-  match waitlist.judge(id, changed, ledger) {
+  proof counts_give_the_fit(waitlist, id, ledger)
+  match waitlist.fit(id) {
     :certain => {
       admitted = waitlist.remove(id)
       accept(edit ledger, edit waitlist, id, admitted)
@@ -211,7 +201,7 @@ internal fn accept<K: Key + Copy + Owned>(
   id: ProposalId,
   take changes: Changes<K>,
 ) {
-  proved require not ledger.open.has(id) and waitlist.clears_only_what_fits(ledger)
+  proved require not ledger.open.has(id) and waitlist.is_current(ledger, [])
   proved require every key, amount in changes {
     ledger.tallies.has(key) and ledger.tallies[key].fit(amount) == :certain
   }
@@ -223,19 +213,11 @@ internal fn accept<K: Key + Copy + Owned>(
     if (old ledger).is_in_doubt(waiting) { ledger.is_in_doubt(waiting) }
   }
 
-  claim identical(waitlist.proposals, old waitlist.proposals)
-    and waitlist.clears_only_what_fits(ledger)
-  claim every key: K {
-    every each: ProposalId {
-      if waitlist.is_stale(each, key, ledger) { (old waitlist).is_stale(each, key, old ledger) }
-    }
-  }
-
-  claim if (old waitlist).is_current(old ledger, []) { waitlist.is_current(ledger, []) }
+  claim identical(waitlist.proposals, old waitlist.proposals) and waitlist.is_current(ledger, [])
 
   taken = waitlist.contested(changes)
   ledger.accept(id, changes)
-  waitlist.uncheck(taken, ledger)
+  waitlist.follow(taken, ledger)
 }
 
 pub spec fn is_in_arrival_order<K: Key + Copy + Owned>(decisions: [Decision<K>]) -> Bool {

@@ -161,7 +161,7 @@ pub fn Bag.set_limits(edit self, key: K, limits: Limits) -> List<Decision<K>> fa
   if not found.stays_within(limits) { fail :not_now(ids.oldest_first(found.holders(none))) }
   if limits == found.limits { return [] }
   @ledger.set_limits(key, limits)
-  proof waitlist.only_changed_keys_go_stale(@waitlist, old @ledger, @ledger, [key])
+  proof waitlist.only_changed_keys_fall_behind(@waitlist, old @ledger, @ledger, [key])
   admission.reconsider(edit @ledger, edit @waitlist, [key])
 }
 
@@ -420,7 +420,7 @@ fn Bag.accept_revision(edit self, id: ProposalId, take changes: Changes<K>) -> L
   // The new amounts are held before any waiting proposal gets a turn.
   changed = @waitlist.contested(@ledger.open[id]) + @waitlist.contested(changes)
   @ledger.revise(id, changes)
-  proof waitlist.only_changed_keys_go_stale(@waitlist, old @ledger, @ledger, changed)
+  proof waitlist.only_changed_keys_fall_behind(@waitlist, old @ledger, @ledger, changed)
   admission.reconsider(edit @ledger, edit @waitlist, changed)
 }
 
@@ -487,7 +487,7 @@ pub fn Bag.confirm_part(edit self, id: ProposalId, amounts: [(K, Int)]) -> List<
 
   changed = @waitlist.contested(part)
   @ledger.confirm_part(id, part)
-  proof waitlist.only_changed_keys_go_stale(@waitlist, old @ledger, @ledger, changed)
+  proof waitlist.only_changed_keys_fall_behind(@waitlist, old @ledger, @ledger, changed)
   admission.reconsider(edit @ledger, edit @waitlist, changed)
 }
 
@@ -525,7 +525,7 @@ fn Bag.settle(edit self, id: ProposalId, outcome: Outcome) -> List<Decision<K>> 
   if not @is_open(id) { fail :unknown_proposal }
   changed = @waitlist.contested(@ledger.open[id])
   @ledger.settle(id, outcome)
-  proof waitlist.only_changed_keys_go_stale(@waitlist, old @ledger, @ledger, changed)
+  proof waitlist.only_changed_keys_fall_behind(@waitlist, old @ledger, @ledger, changed)
   admission.reconsider(edit @ledger, edit @waitlist, changed)
 }
 

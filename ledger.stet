@@ -143,28 +143,6 @@ internal fn Ledger.hopeless_keys(
   })
 }
 
-internal fn Ledger.is_hopeless_on(self, keys: [K], changes: Changes<K>) -> Bool {
-  proved require @has_keys_of(changes)
-  claim result == any key in keys {
-    changes.has(key) and @tallies[key].fit(changes[key]) == :hopeless
-  }
-
-  keys.any(key => changes.get(key) is some(amount) and @tallies[key].fit(amount) == :hopeless)
-}
-
-internal fn Ledger.doubtful_keys(self, changes: Changes<K>) -> List<K> {
-  proved require @has_keys_of(changes)
-  claim every key: K {
-    result.has(key) == (changes.has(key) and @tallies[key].fit(changes[key]) == :doubtful)
-  }
-
-  changes.filter_map((key, amount) => if @tallies[key].fit(amount) == :doubtful {
-    key
-  } else {
-    none
-  })
-}
-
 // Returns the open proposals that change a key on which these changes are in doubt, oldest first.
 internal fn Ledger.deciders(
   self,

@@ -14,9 +14,13 @@ pub type Amount = i128
 pub type Fit = certain | doubtful | hopeless
 
 // The amounts from `least` to `most`, inclusive.
-internal data Span { least: Amount, most: Amount }
+internal type Span { internal readonly least: Amount, internal readonly most: Amount }
+  claim @least <= 0 <= @most
 
 internal fn Span.has(self, amount: Amount) -> Bool { @least <= amount <= @most }
+
+// The amounts that fit a key after every outcome of the open proposals, and after some outcome.
+internal data Room { sure: Span, possible: Span }
 
 pub type Outcome = confirmed | canceled
 
@@ -61,20 +65,19 @@ internal fn Tally.fit(self, amount: Amount, without: ProposalId? = none) -> Fit 
   claim (result == :certain) == (@limits.min <= ends.0 + amount and ends.1 + amount <= @limits.max)
   claim (result == :hopeless) == (ends.1 + amount < @limits.min or @limits.max < ends.0 + amount)
 
-  if @sure_room(without).has(amount) { return :certain }
-  if @possible_room(without).has(amount) { :doubtful } else { :hopeless }
+  room = @room(without)
+  if room.sure.has(amount) { return :certain }
+  if room.possible.has(amount) { :doubtful } else { :hopeless }
 }
 
-// The amounts that fit after every outcome of the open proposals.
-internal fn Tally.sure_room(self, without: ProposalId? = none) -> Span {
+internal fn Tally.room(self, without: ProposalId? = none) -> Room {
   (lowest, highest) = @ends(without)
-  Span { least: i128(@limits.min) - lowest, most: i128(@limits.max) - highest }
-}
-
-// The amounts that fit after some outcome.
-internal fn Tally.possible_room(self, without: ProposalId? = none) -> Span {
-  (lowest, highest) = @ends(without)
-  Span { least: i128(@limits.min) - highest, most: i128(@limits.max) - lowest }
+  floor = i128(@limits.min)
+  ceiling = i128(@limits.max)
+  Room {
+    sure: Span { least: floor - lowest, most: ceiling - highest },
+    possible: Span { least: floor - highest, most: ceiling - lowest },
+  }
 }
 
 // Returns the open proposals that would change this count.

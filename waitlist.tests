@@ -25,11 +25,12 @@ fn three_waiting() -> Waitlist<Text> {
   waitlist
 }
 
-// Returns the candidates once these keys have been filled for good.
-fn competing_for(waitlist: Waitlist<Text>, keys: [Str]) -> List<ProposalId> {
+// Returns those whose fit changes once these keys have been filled for good.
+fn competing_for(take waitlist: Waitlist<Text>, keys: [Str]) -> List<ProposalId> {
   var ledger = full_ledger()
   ledger.confirm_part(holder, naming(keys))
-  waitlist.candidates(waitlist.contested(naming(keys)), ledger)
+  changed = waitlist.contested(naming(keys))
+  ids.oldest_first(waitlist.follow(changed, ledger))
 }
 
 test "proposals are found by any of their keys, once each" {
@@ -39,8 +40,17 @@ test "proposals are found by any of their keys, once each" {
   expect competing_for(waitlist, ["nails"]).is_empty()
 }
 
-test "a proposal isn't a candidate while its keys are in doubt" {
-  expect three_waiting().candidates(["nuts", "bolts", "pins"], full_ledger()).is_empty()
+test "a proposal isn't visited while its keys stay in doubt" {
+  var waitlist = three_waiting()
+  expect waitlist.follow(["nuts", "bolts", "pins"], full_ledger()).is_empty()
+}
+
+test "a proposal is safe once its last key is, and hopeless once any is" {
+  var waitlist = three_waiting(), ledger = full_ledger()
+  ledger.set_limits("nuts", Limits { max: 2 })
+  ledger.confirm_part(holder, naming(["pins"]))
+  waitlist.follow(["nuts", "pins"], ledger)
+  expect [1, 2, 3].map(number => waitlist.fit(id(number))) == [:certain, :doubtful, :hopeless]
 }
 
 test "removing a proposal keeps the others in order" {
@@ -52,5 +62,6 @@ test "removing a proposal keeps the others in order" {
 test "an emptied list keeps nothing" {
   var waitlist = three_waiting()
   for number in 1..=3 { _ = waitlist.remove(id(number)) }
-  expect waitlist.proposals.is_empty() and waitlist.watches.is_empty() and waitlist.lines.is_empty()
+  expect waitlist.proposals.is_empty() and waitlist.lines.is_empty()
+  expect waitlist.unsure.is_empty() and waitlist.hopeless.is_empty()
 }

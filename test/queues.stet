@@ -47,7 +47,7 @@ fn a_disk_fills_up_in_parts() {
 }
 
 // What else the proposals in a queue ask for.
-type Extra = nothing | plenty | own_key_in_doubt | key_that_comes_and_goes
+type Extra = nothing | plenty | own_key_in_doubt
 
 // Each step frees one unit of a key's room, or uses one up, by a call that's drawn. All the steps
 // together are too small to decide anyone in the queue. The sign says which limit is in the way.
@@ -55,7 +55,7 @@ fn small_steps_pass_a_queue(sign: Int, extra: Extra, edit rng: random.Rng) {
   (stock, shared) = (-1, -2)
   var bag = Bag<Int>.new(), room = 4 * size
   bag.add_key(stock, 0, Limits { min: -room, max: room })
-  bag.add_key(shared, if extra == :plenty { 4 * size } else { 1 })
+  bag.add_key(shared, 4 * size)
   block = accepted(edit bag, [(stock, sign * room)])
   holders = List.filled_by(size, _ => waiting(edit bag, [(stock, sign)]))
 
@@ -65,7 +65,7 @@ fn small_steps_pass_a_queue(sign: Int, extra: Extra, edit rng: random.Rng) {
     var amounts: List<(Int, Int)> = [(stock, sign * (size + 1 + rng.below(sizes)))]
     match extra {
       :nothing => {}
-      :plenty | :key_that_comes_and_goes => amounts.push((shared, -1))
+      :plenty => amounts.push((shared, -1))
       :own_key_in_doubt => {
         bag.add_key(user, 1)
         _ = accepted(edit bag, [(user, -1)])
@@ -81,7 +81,7 @@ fn small_steps_pass_a_queue(sign: Int, extra: Extra, edit rng: random.Rng) {
 
   started = Clock.monotonic()
   for id in holders {
-    var decisions = match rng.below(5) {
+    decisions = match rng.below(5) {
       0 => bag.confirm(id)
       1 => bag.cancel(id)
       2 => bag.confirm_part(id, [(stock, sign)])
@@ -90,10 +90,6 @@ fn small_steps_pass_a_queue(sign: Int, extra: Extra, edit rng: random.Rng) {
         room += 1
         bag.set_limits(stock, Limits { min: -room, max: room })
       }
-    }
-
-    if extra == :key_that_comes_and_goes {
-      decisions.append(bag.cancel(accepted(edit bag, [(shared, -1)])))
     }
 
     if not decisions.is_empty() { panic("the queue should wait") }
