@@ -478,6 +478,7 @@ pub fn Bag.confirm_part(edit self, id: ProposalId, amounts: [(K, Int)]) -> List<
   if @is_waiting(id) { fail SettleError.still_waiting }
   if not @is_open(id) { fail SettleError.unknown_proposal }
   part = @totals(amounts)
+  prove every pair in amounts { part.has(pair.0) and @ledger.tallies.has(pair.0) }
   prove every pair in amounts {
     @ledger.tallies[pair.0].is_held(id, part[pair.0]) == @is_held(id, pair.0, amounts)
   }

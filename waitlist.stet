@@ -2,6 +2,8 @@
 // change to one key pays neither for the proposal's other keys, nor for the proposals whose fit on
 // that key stays the same.
 
+part proofs/waitlist
+
 import ./ids { ProposalId }
 import ./ledger { Changes, Ledger }
 import ./line { Line }
@@ -72,7 +74,22 @@ internal fn Waitlist.add(edit self, id: ProposalId, take changes: Changes<K>, le
     @lines.get_or_insert(key, Line.new(ledger.tallies[key].room())).add(id, amount)
   }
 
+  prove every other, others in @proposals {
+    unsure_keys(others, @lines) == unsure_keys(others, old @lines)
+      and hopeless_keys(others, @lines) == hopeless_keys(others, old @lines)
+  } by {
+    prove every key, amount in others {
+      ask_in(old @lines, key, other) == amount and ask_in(@lines, key, other) == amount
+    }
+
+    counts_stand(others, old @lines, @lines)
+  }
+
+  prove every key, amount in changes { ask_in(@lines, key, id) == amount }
+  proof counts_are_of_keys(changes, @lines)
+  prove hopeless_keys(changes, @lines) == 0
   @unsure[id] = changes.count((key, amount) => not @lines[key].room.sure.has(amount))
+  prove @unsure[id] == unsure_keys(changes, @lines)
   @hopeless[id] = 0
   @proposals[id] = changes
 }
@@ -117,6 +134,17 @@ internal fn Waitlist.remove(edit self, id: ProposalId) -> Changes<K> {
       @lines.swap_remove(key)
       trim(edit @lines, edit @most_lines)
     }
+  }
+
+  prove every other, others in @proposals {
+    unsure_keys(others, @lines) == unsure_keys(others, old @lines)
+      and hopeless_keys(others, @lines) == hopeless_keys(others, old @lines)
+  } by {
+    prove every key, amount in others {
+      ask_in(old @lines, key, other) == amount and ask_in(@lines, key, other) == amount
+    }
+
+    counts_stand(others, old @lines, @lines)
   }
 
   changes
@@ -199,8 +227,17 @@ fn Waitlist.set_room(edit self, key: K, room: Room) -> List<ProposalId> {
 
   edit line = @lines[key]
   before = replace(edit line.room, room)
-  recount(edit @unsure, line, before.sure, room.sure)
+  moved = recount(edit @unsure, line, before.sure, room.sure)
     + recount(edit @hopeless, line, before.possible, room.possible)
+  prove every id, changes in @proposals {
+    @unsure.get(id) == unsure_keys(changes, @lines)
+      and @hopeless.get(id) == hopeless_keys(changes, @lines)
+  } by {
+    prove ask_in(old @lines, key, id) == changes.get(key)
+    counts_follow_one_key(changes, old @lines, @lines, key)
+  }
+
+  moved
 }
 
 // Keeps counts of the keys whose spans leave a proposal out, as one key's span changes. Returns the
@@ -216,8 +253,7 @@ fn recount(edit counts: KeyCounts, line: Line, before: Span, now: Span) -> List<
 
   claim every id: ProposalId { counts.has(id) == (old counts).has(id) }
   claim every id, count in old counts {
-    counts[id]
-      == count + if not result.has(id) { 0 } else if now.has(line.asks[id]) { -1 } else { 1 }
+    counts[id] == count + step_between(before, now, line.asks.get(id) else 0)
   }
 
   (shut_out, let_in) = (line.only_in(before, now), line.only_in(now, before))
@@ -268,6 +304,11 @@ spec fn hopeless_keys<K: Key + Copy + Owned>(changes: Changes<K>, lines: Map<K, 
     .count(each => lines.has(each.key) and not lines[each.key].room.possible.has(each.value))
 }
 
+// How a count of keys changes when one key's span does.
+spec fn step_between(before: Span, now: Span, amount: Amount) -> Int {
+  if before.has(amount) == now.has(amount) { 0 } else if now.has(amount) { -1 } else { 1 }
+}
+
 internal spec fn Waitlist.is_contested(self, key: K) -> Bool { @lines.has(key) }
 
 // Whether each line has the room that the ledger gives its key, except perhaps for these keys.
@@ -279,47 +320,11 @@ internal spec fn Waitlist.is_current(self, ledger: Ledger<K>, changed: [K]) -> B
   }
 }
 
-internal proof fn counts_give_the_fit<K: Key + Copy + Owned>(
-  waitlist: Waitlist<K>,
-  id: ProposalId,
-  ledger: Ledger<K>,
-) {
-  require waitlist.proposals.has(id) and waitlist.is_current(ledger, [])
-
-  spec changes = waitlist.proposals[id]
-  claim (waitlist.fit(id) == :hopeless) == ledger.has_fit(changes, :hopeless, none)
-  claim (waitlist.fit(id) == :doubtful) == ledger.is_in_doubt(changes)
-  claim (waitlist.fit(id) == :certain) == every key, amount in changes {
-    ledger.tallies.has(key) and ledger.tallies[key].fit(amount) == :certain
-  }
-
-  prove every key, amount in changes { ask_in(waitlist.lines, key, id) == amount }
-}
-
 // Whether the waitlist can catch up by following these keys, and has nobody to decide until then.
 internal spec fn Waitlist.is_behind_on(self, changed: [K], ledger: Ledger<K>) -> Bool {
   opaque
 
   @is_current(ledger, changed) and every id, _ in @proposals { @fit(id) == :doubtful }
-}
-
-internal proof fn only_changed_keys_fall_behind<K: Key + Copy + Owned>(
-  waitlist: Waitlist<K>,
-  before: Ledger<K>,
-  after: Ledger<K>,
-  changed: [K],
-) {
-  require waitlist.is_current(before, []) and after.has_same_keys(before)
-  require every _, changes in waitlist.proposals { before.is_in_doubt(changes) }
-  require every key, tally in before.tallies {
-    changed.has(key) or not waitlist.is_contested(key) or identical(after.tallies[key], tally)
-  }
-
-  claim waitlist.is_behind_on(changed, after)
-
-  prove every id, _ in waitlist.proposals { waitlist.fit(id) == :doubtful } by {
-    counts_give_the_fit(waitlist, id, before)
-  }
 }
 
 // What a waiting proposal would add to a key.

@@ -1,0 +1,85 @@
+// Lemmas for the proof that a waiting proposal's counts say how it fits.
+part of waitlist
+
+internal proof fn counts_give_the_fit<K: Key + Copy + Owned>(
+  waitlist: Waitlist<K>,
+  id: ProposalId,
+  ledger: Ledger<K>,
+) {
+  require waitlist.proposals.has(id) and waitlist.is_current(ledger, [])
+
+  spec changes = waitlist.proposals[id]
+  claim (waitlist.fit(id) == :hopeless) == ledger.has_fit(changes, :hopeless, none)
+  claim (waitlist.fit(id) == :doubtful) == ledger.is_in_doubt(changes)
+  claim (waitlist.fit(id) == :certain) == every key, amount in changes {
+    ledger.tallies.has(key) and ledger.tallies[key].fit(amount) == :certain
+  }
+
+  prove every key, amount in changes { ask_in(waitlist.lines, key, id) == amount }
+  prove every key, amount in changes {
+    waitlist.lines.has(key)
+      and ledger.tallies.has(key)
+      and waitlist.lines[key].room.sure.has(amount) == (ledger.tallies[key].fit(amount) == :certain)
+      and waitlist.lines[key].room.possible.has(amount)
+        == (ledger.tallies[key].fit(amount) != :hopeless)
+  }
+
+  counts_are_of_keys(changes, waitlist.lines)
+}
+
+internal proof fn only_changed_keys_fall_behind<K: Key + Copy + Owned>(
+  waitlist: Waitlist<K>,
+  before: Ledger<K>,
+  after: Ledger<K>,
+  changed: [K],
+) {
+  require waitlist.is_current(before, []) and after.has_same_keys(before)
+  require every _, changes in waitlist.proposals { before.is_in_doubt(changes) }
+  require every key, tally in before.tallies {
+    changed.has(key) or not waitlist.is_contested(key) or identical(after.tallies[key], tally)
+  }
+
+  claim waitlist.is_behind_on(changed, after)
+
+  prove every id, _ in waitlist.proposals { waitlist.fit(id) == :doubtful } by {
+    counts_give_the_fit(waitlist, id, before)
+  }
+}
+
+proof fn counts_are_of_keys<K: Key + Copy + Owned>(changes: Changes<K>, lines: Map<K, Line>) {
+  claim (unsure_keys(changes, lines) > 0)
+    == any key, amount in changes { lines.has(key) and not lines[key].room.sure.has(amount) }
+  claim (hopeless_keys(changes, lines) > 0)
+    == any key, amount in changes { lines.has(key) and not lines[key].room.possible.has(amount) }
+}
+
+proof fn counts_stand<K: Key + Copy + Owned>(
+  changes: Changes<K>,
+  before: Map<K, Line>,
+  lines: Map<K, Line>,
+) {
+  require every key, _ in changes {
+    before.has(key) and lines.has(key) and lines[key].room == before[key].room
+  }
+
+  claim unsure_keys(changes, lines) == unsure_keys(changes, before)
+  claim hopeless_keys(changes, lines) == hopeless_keys(changes, before)
+}
+
+proof fn counts_follow_one_key<K: Key + Copy + Owned>(
+  changes: Changes<K>,
+  before: Map<K, Line>,
+  lines: Map<K, Line>,
+  key: K,
+) {
+  require before.has(key) and lines.has(key)
+  require every each: K {
+    each == key or lines.get(each)?.room == before.get(each)?.room
+  }
+
+  spec amount = changes.get(key) else 0
+  claim unsure_keys(changes, lines) - unsure_keys(changes, before)
+    == step_between(before[key].room.sure, lines[key].room.sure, amount)
+  claim hopeless_keys(changes, lines) - hopeless_keys(changes, before)
+    == step_between(before[key].room.possible, lines[key].room.possible, amount)
+}
