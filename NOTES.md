@@ -21,9 +21,9 @@ None.
 8. A waiting proposal is judged by the same rule as a new one. It isn't refused if it fits the
    confirmed counts, or passed over for a later waiting one that asks for as much.
 9. A settlement, a revision, a part or a change of limits isn't slowed by waiting proposals that
-   have plenty of room in its keys, or that stay in doubt on them, however long the queue is. Over
-   a run of calls, none of those is slowed by the number of other keys, even if one waiting proposal
-   names them all, and in whatever order they're taken.
+   have plenty of room in its keys, or that stay in doubt on them, however long the queue is. Nor
+   is it slowed by the number of other keys, even if one waiting proposal names them all, unless it
+   decides that proposal.
 10. An open proposal never loses what it holds by asking to revise. Asking for less, with each key
     between 0 and what's left, is always accepted.
 11. Changing a key's limits never changes a confirmed count, another key's limits or what an open
@@ -59,8 +59,6 @@ None.
   too small to tip the answer.
 - A waiting addition doesn't count. A withdrawal that needs one is impossible, or is refused in its
   turn, even if that addition is admitted just after it.
-- Joining a queue may take time for each holder, and a queue that's admitted one at a time may take
-  quadratic time to drain.
 - A revision may add keys, drop keys or change signs. The proposal keeps its id, and so its age.
 - In a part, each key's total must lie between 0 and what the proposal has left for it, inclusive.
   The proposal stays open, even with nothing left, until it's confirmed or canceled.

@@ -151,19 +151,25 @@ A bag is a plain value in memory, with no clock or lock.
 
 ## Speed
 A call takes time for each key of its proposal, or of just the part for `confirm_part`. A million
-proposals over 100,000 keys took four seconds. Waiting costs more, in three ways:
+proposals over 100,000 keys took four seconds. Waiting costs more, in two ways:
 
 - An undecided or "not now" answer goes through the proposals that are open on the keys where it's
   in doubt.
-- A settlement or a part judges again, on all of their keys, the waiting proposals that ask for over
-  half of the sure room in a key that it changes. An accepted revision does that for each key that
-  the proposal held. Sharing a key that has plenty to spare costs nothing.
-- `set_limits` goes through the waiting proposals that ask for over half of the sure room in its
-  key, under the old limits or the new. It only looks at the other keys of those for which it makes
-  that key safe or impossible. The rest of the bag's keys cost nothing.
+- A call that changes a key's counts or limits visits each waiting proposal for which that key goes
+  from one of safe, in doubt and impossible to another. It only goes through the other keys of those
+  that it decides. The rest of the queue, and the rest of the bag's keys, cost next to nothing.
 
-So a queue for one key takes quadratic time to drain: under a second for 10,000 proposals, and 12
-seconds for 40,000. One proposal that waits on that many keys, settled one by one, takes as long.
+So settling 100,000 holders while 100,000 more wait takes under a second, and so does freeing, in
+any order, the 100,000 keys that one proposal waits on. These still take quadratic time:
+
+- **Joining a queue that has many holders,** since each answer names them all.
+- **A queue that's admitted one at a time,** since the key is safe for everyone in it until the
+  first is admitted. That takes a second or two for 10,000 proposals, and 16 times that for 40,000.
+- **A key that keeps going in and out of doubt for a long queue,** even if the queue is held up by
+  another key too. Each turn takes time for everyone in it.
+
+A key's memory follows the proposals that are open or waiting on it now. Selling out 1,000 events of
+20,000 seats in turn stays under 20 MB. Keys can't be removed, so each keeps a small fixed amount.
 
 ## What's proved
 These hold whatever calls led to the bag. They're proved with Text or Int keys. Other types of key
@@ -208,8 +214,8 @@ run the same code, but are only tested. The claims are in escrow.stet and proved
   the table of calls lists. `UnknownKey` has the position of the first key that hasn't been added,
   and `NotHeld` the first position of a key whose total isn't held.
 - **Panics.** Every call ends, and none panics, except `propose` once the bag has given out all of
-  its 2^63 - 2 ids. That's checked at run time, and is the one call of `panic` that `stet add`
-  reports. Running out of memory isn't covered.
+  its 2^63 - 2 ids. That's checked at run time. `stet add` reports one other call of `panic`, for a
+  full sorted map, which is never reached. Running out of memory isn't covered.
 
 These are proved by the package's own checks. A project that adds it doesn't prove them again unless
 its own claims need them, or it runs `stet prove deps`. So `stet add` and `stet release` also report
@@ -228,4 +234,6 @@ the package's guards, such as its indexes, as places that could panic. The rule 
 - test/large.stet checks the answers for a million proposals, revisions and parts, for a queue of
   10,000, and for a change of limits that admits a million. The times above were measured by hand.
 - test/bystanders.stet checks that settlements, revisions, parts and changes of limits stay quick
-  while 200,000 proposals wait on other keys.
+  while 200,000 proposals wait on other keys. test/queues.stet checks that while 100,000 wait on
+  the same key, and test/wide.stet while one waits on 100,000 keys.
+- test/memory.stet checks that memory stays under 60 MB as crowds come to new keys and leave them.

@@ -17,7 +17,8 @@ start() {
   rm -f "$sources"/*.tests
   report=$(stet add "$package" local/escrow 2>&1)
   echo "$report"
-  echo "$report" | grep -qF 'has 1 call of `panic`'
+  # One is for the last id, and the other is the sorted map's, which is proved out of reach.
+  echo "$report" | grep -qF 'has 2 calls of `panic`'
   cp "$projects/calls.stet" "$sources"
 }
 
