@@ -79,6 +79,7 @@ pub type Bag<K: Key + Copy + Owned> { ledger: Ledger<K>, waitlist: Waitlist<K>, 
   claim every id, _ in @waitlist.proposals { id.number < @next_number and not @ledger.open.has(id) }
   // No proposal is left waiting once it could be accepted or refused.
   claim every _, changes in @waitlist.proposals { @ledger.is_in_doubt(changes) }
+  // The waitlist has followed every change to a key that it names.
   claim @waitlist.is_current(@ledger, [])
   // A proposal that has ended never comes back.
   claim every pub method {
