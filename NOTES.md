@@ -1,8 +1,5 @@
 # Notes
 
-## Open questions about the spec
-None.
-
 ## Rules that must always hold
 1. No count leaves its limits, under any mix of revisions, parts, confirmations, cancellations and
    changes of limits.
@@ -33,37 +30,22 @@ None.
     moment. So does the bag's, apart from a fixed amount for each key.
 
 ## Other rules
-- Both limits are inclusive, and either may be negative. A key can't be removed.
-- A change of limits replaces both at once, and uses no id. Giving a key the limits that it has
-  succeeds, and changes nothing.
-- A change of limits that fails gives the first of these that applies: the key hasn't been added;
-  its count is outside the new limits; its lowest or highest count is. The last names all the open
-  proposals that change the key, in either direction.
-- If the count is inside the new limits, but open proposals could take it outside, the change fails
-  with `:not_now`, and isn't kept. So a key that's always busy may never get narrower limits.
-- A waiting proposal never stops a change of limits. If the new limits put it out of reach, it's
-  refused, and changing them back doesn't bring it back.
-- Adding a key again fails with `:already_added`, even if the count is outside the limits too.
+- Both limits are inclusive, and either may be negative.
+- A change of limits that fails with `:not_now` isn't kept, so a key that's always busy may never
+  get narrower limits. A waiting proposal never stops a change. If the new limits put it out of
+  reach, it's refused, and changing them back doesn't bring it back.
 - If a proposal, a revision or a part lists a key more than once, only the total counts. An empty
   list is allowed, and so is a total of 0, whose key doesn't make a proposal matter to others.
-- Ids count up from 1 in arrival order, and an impossible proposal gets none. Named proposals are
-  listed oldest first, and impossible keys in the order that the list first named them.
-- An id is only for its own bag. Another bag takes it for its own proposal of that number.
-- The bag forgets a proposal that's settled or refused, so settling it again fails with
-  `:unknown_proposal`.
-- A safe proposal or revision may pass a waiting one. So later ones can keep it waiting for good, or
-  take what it needed, so that it's refused.
-- Impossible is judged key by key. A proposal that needs an open one confirmed for one key, and
-  canceled for another, waits until that one is settled, and is refused then.
-- The open proposals that matter are all those that change a key that's in doubt, even one that's
-  too small to tip the answer.
+- Ids count up from 1 in arrival order, and an impossible proposal gets none. The bag forgets one
+  that's settled or refused, so settling it again fails with `:unknown_proposal`. Another bag takes
+  an id for its own proposal of that number, even if its type of key is different.
+- Later proposals and revisions that are safe can keep a waiting one waiting for good, or take what
+  it needed, so that it's refused.
+- A proposal that needs an open one confirmed for one key, and canceled for another, waits until
+  that one is settled, and is refused then.
 - A waiting addition doesn't count. A withdrawal that needs one is impossible, or is refused in its
-  turn, even if that addition is admitted just after it.
-- A revision may add keys, drop keys or change signs. The proposal keeps its id, and so its age.
+  turn, even if the same call admits that addition just after it.
+- A revision may add keys, drop keys or change signs. The proposal keeps its id, and so its age. So
+  a waiting one can ask for more, and still be served ahead of those that came after it.
 - In a part, each key's total must lie between 0 and what the proposal has left for it, inclusive.
   The proposal stays open, even with nothing left, until it's confirmed or canceled.
-- A revision or a part that fails changes nothing, and gives the first of these that applies: the
-  proposal is unknown; for a part, it's still waiting; a key hasn't been added, with the first such
-  position; for a part, a key's total isn't held, with the first position of any such key.
-- Reading back an open or waiting proposal gives each key once, with its exact total, in the order
-  that its current list first named them, and leaves out zeros. Any other id gives none.
