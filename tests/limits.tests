@@ -1,6 +1,6 @@
 // Changing a key's limits.
 import escrow { Limits, SetLimitsError }
-import ./helpers { accepted, hardware, limited, range, waiting }
+import ./helpers { accepted, hardware, limited, range, stocked, waiting }
 
 test "a larger quota makes room for what was impossible, and uses no id" {
   var bag = limited("disk", 80, 0, 100)
@@ -139,4 +139,15 @@ test "new limits can change which open proposals a waiting one depends on" {
   expect bag.waiting_on(both) == [nuts, bolts]
   expect bag.set_limits("nuts", Limits { min: -1 }).is_empty() and bag.waiting_on(both) == [bolts]
   expect bag.cancel(bolts) == [:admitted(both)]
+}
+
+test "limits can close in on a key for which a waiting proposal's total is 0" {
+  var bag = stocked([("a", 1)])
+  bag.add_key("b", 5, Limits { max: 10 })
+  holder = accepted(edit bag, [("a", -1)])
+  late = waiting(edit bag, [("a", -1), ("b", 3), ("b", -3)])
+  expect bag.waiting_on(late) == [holder]
+  expect bag.set_limits("b", Limits { min: 5, max: 5 }).is_empty()
+  expect bag.remaining(late) == some([("a", -1)])
+  expect bag.cancel(holder) == [:admitted(late)] and range(bag, "b") == (5, 5, 5)
 }

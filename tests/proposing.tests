@@ -1,6 +1,6 @@
 // Adding keys, the three answers to a proposal, and settling one that's open.
 import escrow { Bag, Limits, UnknownKey }
-import ./helpers { accepted, deciders, hardware, range }
+import ./helpers { accepted, deciders, hardware, range, stocked, waiting }
 
 test "a key is added once, with a count that's within its limits" {
   var bag = hardware()
@@ -103,4 +103,24 @@ fn take_one_from_each(edit parts: Bag<Text>, edit seats: Bag<Int>) {
 test "one function can pass on failures from bags with different types of key" {
   var parts = hardware(), seats = Bag<Int>.new()
   expect take_one_from_each(edit parts, edit seats) fails UnknownKey { position: 0 }
+}
+
+test "a bag takes another's id for its own proposal of that number" {
+  var shop = stocked([("mugs", 4)]), quota = stocked([("disk", 100)])
+  cart = accepted(edit shop, [("mugs", -1)])
+  cleanup = accepted(edit quota, [("disk", -90)])
+  expect cart.number == 1 and cleanup.number == 1
+  expect quota.confirm(cart).is_empty()
+  expect range(quota, "disk") == (10, 10, 10) and range(shop, "mugs") == (3, 4, 4)
+}
+
+test "a copy of a bag is settled apart from it, and gives out the same ids" {
+  var bag = stocked([("mugs", 4)])
+  ann = accepted(edit bag, [("mugs", -3)])
+  bob = waiting(edit bag, [("mugs", -3)])
+  var twin = copy bag
+  expect twin.cancel(ann) == [:admitted(bob)] and range(twin, "mugs") == (1, 4, 4)
+  expect bag.confirm(ann) == [:refused(bob, ["mugs"])] and range(bag, "mugs") == (1, 1, 1)
+  expect accepted(edit twin, [("mugs", -1)]).number == 3
+  expect accepted(edit bag, [("mugs", -1)]).number == 3
 }

@@ -99,3 +99,12 @@ test "a revision that fails gives the first reason that applies, and changes not
   expect bag.revise(ProposalId { number: 9 }, [("c", -1)]) fails :unknown_proposal
   expect range(bag, "a") == (2, 5, 5) and bag.remaining(id) == some([("a", -3)])
 }
+
+test "a waiting proposal that's revised to an empty list is open, and changes nothing" {
+  var bag = stocked([("mugs", 4)])
+  _ = accepted(edit bag, [("mugs", -4)])
+  late = waiting(edit bag, [("mugs", -1)])
+  expect bag.revise(late, []) == :accepted([])
+  expect bag.is_open(late) and bag.remaining(late) == some([])
+  expect bag.confirm(late).is_empty() and range(bag, "mugs") == (0, 4, 4)
+}

@@ -1,6 +1,6 @@
 // How waiting proposals are admitted or refused as the open ones are settled.
-import escrow { Bag, Limits }
-import ./helpers { accepted, hardware, range, waiting }
+import escrow { Bag, Limits, ProposalId }
+import ./helpers { accepted, hardware, range, stocked, waiting }
 
 test "a waiting proposal holds nothing, and can't be confirmed" {
   var bag = hardware()
@@ -129,4 +129,38 @@ test "a total that's wider than an Int waits, and is then admitted or refused" {
   }
 
   expect range(bag, "debt") == (least, least, least + 1)
+}
+
+test "the few that are left of a long queue are still served in order" {
+  var bag = stocked([("seats", 1)])
+  holder = accepted(edit bag, [("seats", -1)])
+  queue = List.filled_by(100, _ => waiting(edit bag, [("seats", -1)]))
+  [ann, bob, cyd] = [10, 50, 101].map(number => ProposalId { number }) else never
+  for id in queue {
+    if not [ann, bob, cyd].has(id) { expect bag.cancel(id).is_empty() }
+  }
+
+  expect bag.cancel(holder) == [:admitted(ann)]
+  expect bag.cancel(ann) == [:admitted(bob)]
+  expect bag.confirm(bob) == [:refused(cyd, ["seats"])] and range(bag, "seats") == (0, 0, 0)
+}
+
+test "a refusal names its keys in the proposal's order, and none that's only in doubt" {
+  var bag = stocked([("a", 1), ("b", 1), ("c", 1)])
+  both = accepted(edit bag, [("a", -1), ("b", -1)])
+  other = accepted(edit bag, [("c", -1)])
+  late = ProposalId { number: 3 }
+  expect bag.propose([("c", -1), ("b", -1), ("a", -1)]) == :undecided(late, [both, other])
+  expect bag.confirm(both) == [:refused(late, ["b", "a"])] and range(bag, "c") == (0, 1, 1)
+}
+
+test "a proposal that's passed over waits on those admitted before it and after it" {
+  var bag = stocked([("a", 2), ("b", 1)])
+  holder = accepted(edit bag, [("a", -2)])
+  ann = waiting(edit bag, [("a", -1), ("b", -1)])
+  bob = waiting(edit bag, [("a", -1), ("b", -1)])
+  cyd = waiting(edit bag, [("a", -1)])
+  expect bag.cancel(holder) == [:admitted(ann), :admitted(cyd)]
+  expect bag.waiting_on(bob) == [ann, cyd]
+  expect bag.confirm(ann) == [:refused(bob, ["b"])]
 }
