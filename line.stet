@@ -1,6 +1,8 @@
 // The waiting proposals that name one key, sorted by what they ask of it. When the key's room
 // changes, those that it matters to are found without looking at the rest.
 
+part proofs/line
+
 import sorted { Iter, SortedMap }
 import ./ids { ProposalId }
 import ./peak { Peak, trim }
@@ -103,20 +105,4 @@ fn ids_in(places: Iter<Place, ()>) -> List<ProposalId> {
   claim result == places.entries().map(entry => ProposalId { number: entry.key.1 })
 
   places.map((place, _) => ProposalId { number: place.1 })
-}
-
-proof fn places_are_asks(line: Line) {
-  claim every entry in line.order.entries() {
-    line.asks.get(ProposalId { number: entry.key.1 }) == entry.key.0
-  }
-
-  claim every id, amount in line.asks {
-    any entry in line.order.entries() { entry.key == (amount, id.number) }
-  }
-
-  prove every entry in line.order.entries() {
-    line.order.has((entry.key.0, ProposalId { number: entry.key.1 }.number))
-  }
-
-  prove every id, amount in line.asks { line.order.has((amount, id.number)) }
 }

@@ -1,5 +1,7 @@
 // One key's count, and the amounts that open proposals hold against it.
 
+part proofs/tally
+
 import ./ids { ProposalId }
 import ./peak { Peak, trim }
 
@@ -199,19 +201,4 @@ spec fn Tally.has_other_holds_of(self, before: Tally, id: ProposalId) -> Bool {
 // The count that results if the chosen holds are confirmed, and the others are canceled.
 pub spec fn Tally.count_after(self, chosen: [ProposalId]) -> Int {
   @count + @holds.entry_list().sum(hold => if chosen.has(hold.key) { hold.value } else { 0 })
-}
-
-pub proof fn every_outcome_is_in_range(tally: Tally, chosen: [ProposalId]) {
-  claim tally.lowest <= tally.count_after(chosen) <= tally.highest
-}
-
-// Adding up the chosen holds gives the same total in the order that they were chosen.
-pub proof fn outcome_is_a_sum(tally: Tally, chosen: [ProposalId]) {
-  require chosen.all_distinct(id => id)
-  claim tally.count_after(chosen) == tally.count + chosen.sum(id => tally.holds.get(id) else 0)
-
-  last = chosen.last() else return
-  rest = chosen[..chosen.size - 1]
-  outcome_is_a_sum(tally, rest)
-  prove every id: ProposalId { chosen.has(id) == (rest.has(id) or id == last) }
 }
