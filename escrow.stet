@@ -1,9 +1,13 @@
 // A counted bag that accepts tentative additions and withdrawals only when every count would stay
 // within its limits, however those changes are later confirmed or canceled.
+//
+// This file has the types, then the calls that change a bag, those that read one, and their
+// helpers. Each call begins with its claims, whose terms are defined in terms.stet. To read just
+// the code, run `stet doc escrow.stet --code`.
 
 pub module
 
-part proofs/escrow
+part terms, proofs/escrow
 
 import ./admission
 import ./ids
@@ -126,6 +130,220 @@ pub fn Bag.add_key(edit self, key: K, count: Int, limits: Limits = Limits {}) fa
   @ledger.add_key(key, first)
 }
 
+// Proposes to add each amount to its key, all together. A withdrawal is a negative amount. If a key
+// is listed more than once, its amounts are added up, and only the total has to fit.
+pub fn Bag.propose(edit self, amounts: [(K, Int)]) -> Answer<K> fails UnknownKey {
+  claim never panics except [out_of_ids]
+  claim terminates
+  claim fails == any pair in amounts { (old self).counts(pair.0) is none }
+  claim if fails UnknownKey { position } {
+    position == amounts.find_where(pair => (old self).counts(pair.0) is none)
+  }
+
+  claim if fails { identical(self, old self) }
+  claim if succeeds { (result is :accepted(_)) == (old self).is_safe(amounts) }
+  claim if succeeds {
+    (result is :impossible(_))
+      == any pair in amounts { (old self).is_out_of_reach(pair.0, amounts) }
+  }
+
+  claim if succeeds and result is :accepted(id) {
+    @is_open(id) and @has_added(old self, id, amounts) and @has_set_aside(old self, amounts)
+  }
+
+  claim if succeeds and result is :undecided(id, deciders) {
+    @waiting_on(id) == deciders
+      and @has_added(old self, id, amounts)
+      and identical(@ledger, old @ledger)
+  }
+
+  claim if succeeds and result is :impossible(keys) {
+    identical(self, old self) and every key: K { keys.has(key) == @is_out_of_reach(key, amounts) }
+  }
+
+  changes = @totals(amounts)
+  match @ledger.fit(changes) {
+    :certain => {
+      id = @new_id()
+      admission.accept(edit @ledger, edit @waitlist, id, changes)
+      :accepted(id)
+    }
+    :doubtful => {
+      id = @new_id()
+      deciders = @ledger.deciders(changes)
+      @waitlist.add(id, changes, @ledger)
+      :undecided(id, deciders)
+    }
+    :hopeless => :impossible(@ledger.hopeless_keys(changes))
+  }
+}
+
+// Applies all that an open proposal has left. Returns a decision for each waiting proposal
+// that this admits or refuses, in the order that they arrived.
+pub fn Bag.confirm(edit self, id: ProposalId) -> List<Decision<K>> fails SettleError {
+  claim never panics
+  claim terminates
+  claim succeeds == (old self).is_open(id)
+  claim if fails {
+    if (old self).is_waiting(id) { fails :still_waiting } else { fails :unknown_proposal }
+  }
+
+  claim if fails { identical(self, old self) }
+  claim if succeeds {
+    @has_settled(old self, id, :confirmed) and @has_reported(old self, id, result)
+  }
+
+  claim if succeeds { @has_wronged_nobody(old self, result) }
+  claim @has_kept_bystanders(old self, id)
+
+  if @is_waiting(id) { fail :still_waiting }
+  @settle(id, :confirmed)
+}
+
+// Drops a proposal that's open or waiting, and leaves the counts as they are. Returns decisions as
+// `confirm` does.
+pub fn Bag.cancel(edit self, id: ProposalId) -> List<Decision<K>> fails SettleError {
+  claim never panics
+  claim terminates
+  claim succeeds == ((old self).is_open(id) or (old self).is_waiting(id))
+  claim if fails { fails :unknown_proposal and identical(self, old self) }
+  claim if succeeds {
+    @has_settled(old self, id, :canceled) and @has_reported(old self, id, result)
+  }
+
+  claim if succeeds { @has_wronged_nobody(old self, result) }
+  claim @has_kept_bystanders(old self, id)
+
+  if not @is_waiting(id) { return @settle(id, :canceled) }
+
+  // A waiting proposal holds nothing, so dropping it can't decide another.
+  _ = @waitlist.remove(id)
+  []
+}
+
+// Applies some of what an open proposal has left, and keeps the rest set aside. The proposal stays
+// open, even with nothing left. Returns decisions as `confirm` does.
+pub fn Bag.confirm_part(edit self, id: ProposalId, amounts: [(K, Int)]) -> List<Decision<K>>
+    fails SettleError | UnknownKey | NotHeld {
+  claim never panics
+  claim terminates
+
+  spec first_unknown = amounts.find_where(pair => (old self).counts(pair.0) is none)
+  spec first_not_held = amounts.find_where(pair => not (old self).is_held(id, pair.0, amounts))
+  claim if (old self).is_waiting(id) {
+    fails :still_waiting
+  } else if not (old self).is_open(id) {
+    fails :unknown_proposal
+  } else if first_unknown is some(first) {
+    fails UnknownKey { position } and position == first
+  } else if first_not_held is some(first) {
+    fails NotHeld { position } and position == first
+  } else {
+    succeeds
+  }
+
+  claim if fails { identical(self, old self) }
+  claim if succeeds {
+    @has_confirmed_part(old self, id, amounts) and @has_reported(old self, id, result)
+  }
+
+  claim if succeeds { @has_wronged_nobody(old self, result) }
+  claim @has_kept_bystanders(old self, id)
+
+  if @is_waiting(id) { fail SettleError.still_waiting }
+  if not @is_open(id) { fail SettleError.unknown_proposal }
+  part = @totals(amounts)
+  prove every pair in amounts { part.has(pair.0) and @ledger.tallies.has(pair.0) }
+  prove every pair in amounts {
+    @ledger.tallies[pair.0].is_held(id, part[pair.0]) == @is_held(id, pair.0, amounts)
+  }
+
+  not_held = amounts.find_where(((key, _)) => not @ledger.tallies[key].is_held(id, part[key]))
+  if not_held is some(position) { fail NotHeld { position } }
+
+  changed = @waitlist.contested(part)
+  @ledger.confirm_part(id, part)
+  proof waitlist.only_changed_keys_fall_behind(@waitlist, old @ledger, @ledger, changed)
+  admission.reconsider(edit @ledger, edit @waitlist, changed)
+}
+
+// Replaces all that an open or waiting proposal has left. The amounts are judged as a new
+// proposal's would be, with its old ones left out of the bag.
+pub fn Bag.revise(edit self, id: ProposalId, amounts: [(K, Int)]) -> Revision<K>
+    fails SettleError | UnknownKey {
+  claim never panics
+  claim terminates
+  claim if not (old self).is_open(id) and not (old self).is_waiting(id) {
+    fails :unknown_proposal
+  } else if amounts.find_where(pair => (old self).counts(pair.0) is none) is some(first) {
+    fails UnknownKey { position } and position == first
+  } else {
+    succeeds
+  }
+
+  claim if fails { identical(self, old self) }
+  claim if succeeds {
+    (result is :accepted(_)) == (old self).is_safe_revision(id, amounts)
+  }
+
+  claim if succeeds {
+    (result is :impossible(_))
+      == any pair in amounts { (old self).revised_fit(id, pair.0, amounts) == :hopeless }
+  }
+
+  claim if succeeds and result is :accepted(decisions) {
+    @is_open(id)
+      and @has_revised(old self, id, amounts)
+      and @has_reported(old self, id, decisions)
+      and @has_wronged_nobody(old self, decisions)
+      and every decision in decisions { decision.id() != id }
+  }
+
+  claim if succeeds and result is :not_now(deciders) {
+    @is_open(id)
+      and identical(self, old self)
+      and not deciders.is_empty()
+      and ids.is_oldest_first(deciders)
+      and every other: ProposalId {
+        deciders.has(other)
+          == (other != id and any pair in amounts {
+            @revised_fit(id, pair.0, amounts) == :doubtful and @ledger.amount(other, pair.0) != 0
+          })
+      }
+  }
+
+  claim if succeeds and result is :undecided(deciders) {
+    (old self).is_waiting(id)
+      and @waiting_on(id) == deciders
+      and @has_revised(old self, id, amounts)
+      and identical(@ledger, old @ledger)
+      and @waitlist.has_other_proposals_of(old @waitlist, id)
+  }
+
+  claim if succeeds and result is :impossible(keys) {
+    identical(self, old self) and every key: K {
+      keys.has(key) == (@revised_fit(id, key, amounts) == :hopeless)
+    }
+  }
+
+  claim @has_kept_bystanders(old self, id)
+
+  if not @is_open(id) and not @is_waiting(id) { fail SettleError.unknown_proposal }
+  changes = @totals(amounts)
+  proof revision_is_judged_by_tallies(self, id, amounts, changes)
+  match @ledger.fit(changes, without: id) {
+    :certain => :accepted(@accept_revision(id, changes))
+    :doubtful if @is_open(id) => :not_now(@ledger.deciders(changes, without: id))
+    :doubtful => {
+      proof ledger.doubt_is_real(@ledger, id, changes)
+      deciders = @ledger.deciders(changes)
+      @waitlist.revise(id, changes, @ledger)
+      :undecided(deciders)
+    }
+    :hopeless => :impossible(@ledger.hopeless_keys(changes, without: id))
+  }
+}
+
 // Replaces both of a key's limits, so long as every open proposal can still be confirmed. Returns
 // decisions as `confirm` does, since the new limits may admit or refuse waiting proposals.
 pub fn Bag.set_limits(edit self, key: K, limits: Limits) -> List<Decision<K>> fails SetLimitsError {
@@ -239,54 +457,6 @@ pub fn Bag.remaining(self, id: ProposalId) -> List<(K, i128)>? {
   changes.filter_map((key, amount) => if amount != 0 { (key, amount) } else { none })
 }
 
-// Proposes to add each amount to its key, all together. A withdrawal is a negative amount. If a key
-// is listed more than once, its amounts are added up, and only the total has to fit.
-pub fn Bag.propose(edit self, amounts: [(K, Int)]) -> Answer<K> fails UnknownKey {
-  claim never panics except [out_of_ids]
-  claim terminates
-  claim fails == any pair in amounts { (old self).counts(pair.0) is none }
-  claim if fails UnknownKey { position } {
-    position == amounts.find_where(pair => (old self).counts(pair.0) is none)
-  }
-
-  claim if fails { identical(self, old self) }
-  claim if succeeds { (result is :accepted(_)) == (old self).is_safe(amounts) }
-  claim if succeeds {
-    (result is :impossible(_))
-      == any pair in amounts { (old self).is_out_of_reach(pair.0, amounts) }
-  }
-
-  claim if succeeds and result is :accepted(id) {
-    @is_open(id) and @has_added(old self, id, amounts) and @has_set_aside(old self, amounts)
-  }
-
-  claim if succeeds and result is :undecided(id, deciders) {
-    @waiting_on(id) == deciders
-      and @has_added(old self, id, amounts)
-      and identical(@ledger, old @ledger)
-  }
-
-  claim if succeeds and result is :impossible(keys) {
-    identical(self, old self) and every key: K { keys.has(key) == @is_out_of_reach(key, amounts) }
-  }
-
-  changes = @totals(amounts)
-  match @ledger.fit(changes) {
-    :certain => {
-      id = @new_id()
-      admission.accept(edit @ledger, edit @waitlist, id, changes)
-      :accepted(id)
-    }
-    :doubtful => {
-      id = @new_id()
-      deciders = @ledger.deciders(changes)
-      @waitlist.add(id, changes, @ledger)
-      :undecided(id, deciders)
-    }
-    :hopeless => :impossible(@ledger.hopeless_keys(changes))
-  }
-}
-
 fn Bag.totals(self, amounts: [(K, Int)]) -> Changes<K> fails UnknownKey {
   claim if amounts.find_where(pair => @counts(pair.0) is none) is some(first) {
     fails UnknownKey { position } and position == first
@@ -321,81 +491,21 @@ fn out_of_ids(next_number: Int) -> never {
   panic("the bag has given out every id")
 }
 
-// Replaces all that an open or waiting proposal has left. The amounts are judged as a new
-// proposal's would be, with its old ones left out of the bag.
-pub fn Bag.revise(edit self, id: ProposalId, amounts: [(K, Int)]) -> Revision<K>
-    fails SettleError | UnknownKey {
-  claim never panics
-  claim terminates
-  claim if not (old self).is_open(id) and not (old self).is_waiting(id) {
-    fails :unknown_proposal
-  } else if amounts.find_where(pair => (old self).counts(pair.0) is none) is some(first) {
-    fails UnknownKey { position } and position == first
-  } else {
-    succeeds
-  }
-
-  claim if fails { identical(self, old self) }
+fn Bag.settle(edit self, id: ProposalId, outcome: Outcome) -> List<Decision<K>> fails SettleError {
+  claim succeeds == (old self).is_open(id)
+  claim if fails { fails :unknown_proposal and identical(self, old self) }
   claim if succeeds {
-    (result is :accepted(_)) == (old self).is_safe_revision(id, amounts)
+    @has_settled(old self, id, outcome) and @has_reported(old self, id, result)
   }
 
-  claim if succeeds {
-    (result is :impossible(_))
-      == any pair in amounts { (old self).revised_fit(id, pair.0, amounts) == :hopeless }
-  }
-
-  claim if succeeds and result is :accepted(decisions) {
-    @is_open(id)
-      and @has_revised(old self, id, amounts)
-      and @has_reported(old self, id, decisions)
-      and @has_wronged_nobody(old self, decisions)
-      and every decision in decisions { decision.id() != id }
-  }
-
-  claim if succeeds and result is :not_now(deciders) {
-    @is_open(id)
-      and identical(self, old self)
-      and not deciders.is_empty()
-      and ids.is_oldest_first(deciders)
-      and every other: ProposalId {
-        deciders.has(other)
-          == (other != id and any pair in amounts {
-            @revised_fit(id, pair.0, amounts) == :doubtful and @ledger.amount(other, pair.0) != 0
-          })
-      }
-  }
-
-  claim if succeeds and result is :undecided(deciders) {
-    (old self).is_waiting(id)
-      and @waiting_on(id) == deciders
-      and @has_revised(old self, id, amounts)
-      and identical(@ledger, old @ledger)
-      and @waitlist.has_other_proposals_of(old @waitlist, id)
-  }
-
-  claim if succeeds and result is :impossible(keys) {
-    identical(self, old self) and every key: K {
-      keys.has(key) == (@revised_fit(id, key, amounts) == :hopeless)
-    }
-  }
-
+  claim if succeeds { @has_wronged_nobody(old self, result) }
   claim @has_kept_bystanders(old self, id)
 
-  if not @is_open(id) and not @is_waiting(id) { fail SettleError.unknown_proposal }
-  changes = @totals(amounts)
-  proof revision_is_judged_by_tallies(self, id, amounts, changes)
-  match @ledger.fit(changes, without: id) {
-    :certain => :accepted(@accept_revision(id, changes))
-    :doubtful if @is_open(id) => :not_now(@ledger.deciders(changes, without: id))
-    :doubtful => {
-      proof ledger.doubt_is_real(@ledger, id, changes)
-      deciders = @ledger.deciders(changes)
-      @waitlist.revise(id, changes, @ledger)
-      :undecided(deciders)
-    }
-    :hopeless => :impossible(@ledger.hopeless_keys(changes, without: id))
-  }
+  if not @is_open(id) { fail :unknown_proposal }
+  changed = @waitlist.contested(@ledger.open[id])
+  @ledger.settle(id, outcome)
+  proof waitlist.only_changed_keys_fall_behind(@waitlist, old @ledger, @ledger, changed)
+  admission.reconsider(edit @ledger, edit @waitlist, changed)
 }
 
 fn Bag.accept_revision(edit self, id: ProposalId, take changes: Changes<K>) -> List<Decision<K>> {
@@ -425,289 +535,4 @@ fn Bag.accept_revision(edit self, id: ProposalId, take changes: Changes<K>) -> L
   @ledger.revise(id, changes)
   proof waitlist.only_changed_keys_fall_behind(@waitlist, old @ledger, @ledger, changed)
   admission.reconsider(edit @ledger, edit @waitlist, changed)
-}
-
-// Applies all that an open proposal has left. Returns a decision for each waiting proposal
-// that this admits or refuses, in the order that they arrived.
-pub fn Bag.confirm(edit self, id: ProposalId) -> List<Decision<K>> fails SettleError {
-  claim never panics
-  claim terminates
-  claim succeeds == (old self).is_open(id)
-  claim if fails {
-    if (old self).is_waiting(id) { fails :still_waiting } else { fails :unknown_proposal }
-  }
-
-  claim if fails { identical(self, old self) }
-  claim if succeeds {
-    @has_settled(old self, id, :confirmed) and @has_reported(old self, id, result)
-  }
-
-  claim if succeeds { @has_wronged_nobody(old self, result) }
-  claim @has_kept_bystanders(old self, id)
-
-  if @is_waiting(id) { fail :still_waiting }
-  @settle(id, :confirmed)
-}
-
-// Applies some of what an open proposal has left, and keeps the rest set aside. The proposal stays
-// open, even with nothing left. Returns decisions as `confirm` does.
-pub fn Bag.confirm_part(edit self, id: ProposalId, amounts: [(K, Int)]) -> List<Decision<K>>
-    fails SettleError | UnknownKey | NotHeld {
-  claim never panics
-  claim terminates
-
-  spec first_unknown = amounts.find_where(pair => (old self).counts(pair.0) is none)
-  spec first_not_held = amounts.find_where(pair => not (old self).is_held(id, pair.0, amounts))
-  claim if (old self).is_waiting(id) {
-    fails :still_waiting
-  } else if not (old self).is_open(id) {
-    fails :unknown_proposal
-  } else if first_unknown is some(first) {
-    fails UnknownKey { position } and position == first
-  } else if first_not_held is some(first) {
-    fails NotHeld { position } and position == first
-  } else {
-    succeeds
-  }
-
-  claim if fails { identical(self, old self) }
-  claim if succeeds {
-    @has_confirmed_part(old self, id, amounts) and @has_reported(old self, id, result)
-  }
-
-  claim if succeeds { @has_wronged_nobody(old self, result) }
-  claim @has_kept_bystanders(old self, id)
-
-  if @is_waiting(id) { fail SettleError.still_waiting }
-  if not @is_open(id) { fail SettleError.unknown_proposal }
-  part = @totals(amounts)
-  prove every pair in amounts { part.has(pair.0) and @ledger.tallies.has(pair.0) }
-  prove every pair in amounts {
-    @ledger.tallies[pair.0].is_held(id, part[pair.0]) == @is_held(id, pair.0, amounts)
-  }
-
-  not_held = amounts.find_where(((key, _)) => not @ledger.tallies[key].is_held(id, part[key]))
-  if not_held is some(position) { fail NotHeld { position } }
-
-  changed = @waitlist.contested(part)
-  @ledger.confirm_part(id, part)
-  proof waitlist.only_changed_keys_fall_behind(@waitlist, old @ledger, @ledger, changed)
-  admission.reconsider(edit @ledger, edit @waitlist, changed)
-}
-
-// Drops a proposal that's open or waiting, and leaves the counts as they are. Returns decisions as
-// `confirm` does.
-pub fn Bag.cancel(edit self, id: ProposalId) -> List<Decision<K>> fails SettleError {
-  claim never panics
-  claim terminates
-  claim succeeds == ((old self).is_open(id) or (old self).is_waiting(id))
-  claim if fails { fails :unknown_proposal and identical(self, old self) }
-  claim if succeeds {
-    @has_settled(old self, id, :canceled) and @has_reported(old self, id, result)
-  }
-
-  claim if succeeds { @has_wronged_nobody(old self, result) }
-  claim @has_kept_bystanders(old self, id)
-
-  if not @is_waiting(id) { return @settle(id, :canceled) }
-
-  // A waiting proposal holds nothing, so dropping it can't decide another.
-  _ = @waitlist.remove(id)
-  []
-}
-
-fn Bag.settle(edit self, id: ProposalId, outcome: Outcome) -> List<Decision<K>> fails SettleError {
-  claim succeeds == (old self).is_open(id)
-  claim if fails { fails :unknown_proposal and identical(self, old self) }
-  claim if succeeds {
-    @has_settled(old self, id, outcome) and @has_reported(old self, id, result)
-  }
-
-  claim if succeeds { @has_wronged_nobody(old self, result) }
-  claim @has_kept_bystanders(old self, id)
-
-  if not @is_open(id) { fail :unknown_proposal }
-  changed = @waitlist.contested(@ledger.open[id])
-  @ledger.settle(id, outcome)
-  proof waitlist.only_changed_keys_fall_behind(@waitlist, old @ledger, @ledger, changed)
-  admission.reconsider(edit @ledger, edit @waitlist, changed)
-}
-
-// The claims above are written in terms of these definitions, which are never compiled.
-
-// What a proposal that's open or waiting has left to add to a key.
-pub spec fn Bag.amount(self, id: ProposalId, key: K) -> Int {
-  if @waitlist.proposals.get(id) is some(changes) {
-    changes.get(key) else 0
-  } else {
-    @ledger.amount(id, key)
-  }
-}
-
-// A key's count once these open proposals have been confirmed, and the others canceled.
-pub spec fn Bag.count_after(self, key: K, confirmed: [ProposalId]) -> Int {
-  (@ledger.tallies.get(key)?.count else 0) + confirmed.sum(id => @amount(id, key))
-}
-
-// Whether these proposals are all open, and none is listed twice.
-pub spec fn Bag.is_mix(self, confirmed: [ProposalId]) -> Bool {
-  confirmed.all_distinct(id => id) and every id in confirmed { @is_open(id) }
-}
-
-// Whether an id has been given out, and its proposal has since been settled or refused.
-pub spec fn Bag.has_ended(self, id: ProposalId) -> Bool {
-  id.number < @next_number and not @is_open(id) and not @is_waiting(id)
-}
-
-// Whether each key's total would fit at both its lowest and its highest count.
-pub spec fn Bag.is_safe(self, amounts: [(K, Int)]) -> Bool {
-  every pair in amounts {
-    total = ledger.total_for(pair.0, amounts)
-    @ledger.tallies.get(pair.0) is some(found)
-      and found.limits.min <= found.lowest + total
-      and found.highest + total <= found.limits.max
-  }
-}
-
-// Whether a key's total would go under its limit even from its highest count, or over it even from
-// its lowest.
-pub spec fn Bag.is_out_of_reach(self, key: K, amounts: [(K, Int)]) -> Bool {
-  found = @ledger.tallies.get(key) else return false
-  total = ledger.total_for(key, amounts)
-  found.highest + total < found.limits.min or found.limits.max < found.lowest + total
-}
-
-// How a key's total would fit the counts that the other open proposals could take it to.
-spec fn Bag.revised_fit(self, id: ProposalId, key: K, amounts: [(K, Int)]) -> Fit {
-  opaque
-
-  found = @ledger.tallies.get(key) else return :certain
-  total = ledger.total_for(key, amounts)
-  lowest = found.lowest - min(@ledger.amount(id, key), 0) + total
-  highest = found.highest - max(@ledger.amount(id, key), 0) + total
-  if highest < found.limits.min or found.limits.max < lowest { return :hopeless }
-  if found.limits.min <= lowest and highest <= found.limits.max { :certain } else { :doubtful }
-}
-
-pub spec fn Bag.is_safe_revision(self, id: ProposalId, amounts: [(K, Int)]) -> Bool {
-  every pair in amounts {
-    @ledger.tallies.has(pair.0) and @revised_fit(id, pair.0, amounts) == :certain
-  }
-}
-
-// Whether a key's total is between 0 and what a proposal has left for it.
-pub spec fn Bag.is_held(self, id: ProposalId, key: K, amounts: [(K, Int)]) -> Bool {
-  min(@amount(id, key), 0) <= ledger.total_for(key, amounts) <= max(@amount(id, key), 0)
-}
-
-// Whether a proposal of these amounts has been given the next id, with the others left as they
-// were.
-spec fn Bag.has_added(self, before: Bag<K>, id: ProposalId, amounts: [(K, Int)]) -> Bool {
-  id.number == before.next_number
-    and @next_number == id.number + 1
-    and (every key: K { @amount(id, key) == ledger.total_for(key, amounts) })
-    and @ledger.has_other_proposals_of(before.ledger, id)
-    and @waitlist.has_other_proposals_of(before.waitlist, id)
-}
-
-// Whether every key's range has widened by its total, with its count and its limits unchanged.
-spec fn Bag.has_set_aside(self, before: Bag<K>, amounts: [(K, Int)]) -> Bool {
-  @ledger.has_only_accepted_since(before.ledger) and every key, earlier in before.ledger.tallies {
-    total = ledger.total_for(key, amounts)
-    @ledger.tallies[key].lowest == earlier.lowest + min(total, 0)
-      and @ledger.tallies[key].highest == earlier.highest + max(total, 0)
-  }
-}
-
-// Whether a proposal is gone, the counts have changed by its amounts only if it was confirmed, and
-// the other open proposals are as they were.
-spec fn Bag.has_settled(self, before: Bag<K>, id: ProposalId, outcome: Outcome) -> Bool {
-  not @is_open(id)
-    and not @is_waiting(id)
-    and @next_number == before.next_number
-    and @ledger.has_same_keys(before.ledger)
-    and (every key, earlier in before.ledger.tallies {
-      change = if outcome == :confirmed { before.amount(id, key) } else { 0 }
-      @ledger.tallies[key].count == earlier.count + change
-        and @ledger.tallies[key].limits == earlier.limits
-    })
-    and @has_kept_others_open(before, id)
-}
-
-// Whether each key's total has moved from what a proposal has left to the key's count, and the
-// other open proposals are as they were.
-spec fn Bag.has_confirmed_part(self, before: Bag<K>, id: ProposalId, amounts: [(K, Int)]) -> Bool {
-  @is_open(id)
-    and @next_number == before.next_number
-    and (every key: K {
-      @amount(id, key) == before.amount(id, key) - ledger.total_for(key, amounts)
-    })
-    and @ledger.has_same_keys(before.ledger)
-    and (every key, earlier in before.ledger.tallies {
-      @ledger.tallies[key].count == earlier.count + ledger.total_for(key, amounts)
-        and @ledger.tallies[key].limits == earlier.limits
-    })
-    and @has_kept_others_open(before, id)
-}
-
-// Whether a proposal has just these amounts left, and the counts and the other open proposals are
-// as they were.
-spec fn Bag.has_revised(self, before: Bag<K>, id: ProposalId, amounts: [(K, Int)]) -> Bool {
-  (every key: K { @amount(id, key) == ledger.total_for(key, amounts) })
-    and @next_number == before.next_number
-    and @ledger.has_same_counts(before.ledger)
-    and @has_kept_others_open(before, id)
-}
-
-// Whether a key has these limits, and the counts, the other keys' limits and the proposals that
-// were open are as they were.
-spec fn Bag.has_new_limits(self, before: Bag<K>, key: K, limits: Limits) -> Bool {
-  @limits(key) == limits
-    and @next_number == before.next_number
-    and @ledger.has_same_keys(before.ledger)
-    and (every each, earlier in before.ledger.tallies {
-      @ledger.tallies[each].count == earlier.count
-        and (each == key or @ledger.tallies[each].limits == earlier.limits)
-    })
-    and every id, changes in before.ledger.open { identical(@ledger.open.get(id), some(changes)) }
-}
-
-spec fn Bag.has_kept_others_open(self, before: Bag<K>, id: ProposalId) -> Bool {
-  every other, changes in before.ledger.open {
-    other == id or identical(@ledger.open.get(other), some(changes))
-  }
-}
-
-// Whether the decisions report what became of the other waiting proposals when this one changed.
-spec fn Bag.has_reported(self, before: Bag<K>, id: ProposalId, decisions: [Decision<K>]) -> Bool {
-  if before.is_waiting(id) {
-    return decisions.is_empty()
-      and @ledger.has_other_proposals_of(before.ledger, id)
-      and (@is_open(id) or identical(@ledger, before.ledger))
-      and @waitlist.has_other_proposals_of(before.waitlist, id)
-  }
-
-  @has_reconsidered(before, decisions)
-}
-
-// Whether the decisions report, in arrival order, just the proposals that stopped waiting, and each
-// waiting proposal was judged in its turn as a new one would have been.
-spec fn Bag.has_reconsidered(self, before: Bag<K>, decisions: [Decision<K>]) -> Bool {
-  admission.is_in_arrival_order(decisions)
-    and admission.is_account_of(decisions, before.ledger, before.waitlist, @ledger, @waitlist)
-    and admission.is_judged_in_turn(decisions, before.waitlist, @ledger, @waitlist)
-}
-
-// Whether nobody was turned away from stock that's there, and nobody jumped the queue. These say
-// what mustn't happen without using the rule that proposals are judged by.
-spec fn Bag.has_wronged_nobody(self, before: Bag<K>, decisions: [Decision<K>]) -> Bool {
-  admission.refuses_nothing_that_fits(decisions, before.waitlist, @ledger)
-    and admission.lets_nobody_overtake(decisions, before.waitlist)
-}
-
-// Whether every other proposal that was waiting, but not on this one, is still waiting.
-spec fn Bag.has_kept_bystanders(self, before: Bag<K>, id: ProposalId) -> Bool {
-  every other, changes in before.waitlist.proposals {
-    other == id or before.ledger.is_decider(id, changes, none) or @is_waiting(other)
-  }
 }
