@@ -260,15 +260,12 @@ pub fn Bag.confirm_part(edit self, id: ProposalId, amounts: [(K, Int)]) -> List<
 
   not_held = amounts.find_where(((key, _)) => not @ledger.tallies[key].is_held(id, part[key]))
   if not_held is some(position) { fail NotHeld { position } }
-
-  changed = @waitlist.contested(part)
-  @ledger.confirm_part(id, part)
-  proof waitlist.only_changed_keys_fall_behind(@waitlist, old @ledger, @ledger, changed)
-  admission.reconsider(edit @ledger, edit @waitlist, changed)
+  @apply(:part(id, part))
 }
 
 // Replaces all that an open or waiting proposal has left. The amounts are judged as a new
-// proposal's would be, with its old ones left out of the bag.
+// proposal's would be, with its old ones left out of the bag. It never fails with `:still_waiting`,
+// which stays in its type since callers match on that.
 pub fn Bag.revise(edit self, id: ProposalId, amounts: [(K, Int)]) -> Revision<K>
     fails SettleError | UnknownKey {
   claim never panics
@@ -381,9 +378,7 @@ pub fn Bag.set_limits(edit self, key: K, limits: Limits) -> List<Decision<K>> fa
   if not limits.min <= found.count <= limits.max { fail :count_outside }
   if not found.stays_within(limits) { fail :not_now(ids.oldest_first(found.holders(none))) }
   if limits == found.limits { return [] }
-  @ledger.set_limits(key, limits)
-  proof waitlist.only_changed_keys_fall_behind(@waitlist, old @ledger, @ledger, [key])
-  admission.reconsider(edit @ledger, edit @waitlist, [key])
+  @apply(:new_limits(key, limits))
 }
 
 // Returns none for a key that hasn't been added.
@@ -502,10 +497,7 @@ fn Bag.settle(edit self, id: ProposalId, outcome: Outcome) -> List<Decision<K>> 
   claim @has_kept_bystanders(old self, id)
 
   if not @is_open(id) { fail :unknown_proposal }
-  changed = @waitlist.contested(@ledger.open[id])
-  @ledger.settle(id, outcome)
-  proof waitlist.only_changed_keys_fall_behind(@waitlist, old @ledger, @ledger, changed)
-  admission.reconsider(edit @ledger, edit @waitlist, changed)
+  @apply(:settlement(id, outcome))
 }
 
 fn Bag.accept_revision(edit self, id: ProposalId, take changes: Changes<K>) -> List<Decision<K>> {
@@ -531,8 +523,35 @@ fn Bag.accept_revision(edit self, id: ProposalId, take changes: Changes<K>) -> L
   }
 
   // The new amounts are held before any waiting proposal gets a turn.
-  changed = @waitlist.contested(@ledger.open[id]) + @waitlist.contested(changes)
-  @ledger.revise(id, changes)
+  @apply(:revision(id, changes))
+}
+
+// A change to the ledger that may decide waiting proposals.
+type Update<K: Key + Copy + Owned> =
+  | settlement(ProposalId, Outcome)
+  | part(ProposalId, read Changes<K>)
+  | revision(ProposalId, Changes<K>)
+  | new_limits(read K, Limits)
+
+// Changes the ledger, and then reconsiders the proposals that wait on the keys that were changed.
+fn Bag.apply(edit self, take update: Update<K>) -> List<Decision<K>> {
+  proved require @can_apply(update)
+
+  // The keys are noted first, since the ledger forgets those that a proposal gives up.
+  changed: List<K> = match update {
+    :settlement(id, _) => @waitlist.contested(@ledger.open[id])
+    :part(_, part) => @waitlist.contested(part)
+    :revision(id, changes) => @waitlist.contested(@ledger.open[id]) + @waitlist.contested(changes)
+    :new_limits(key, _) => [key]
+  }
+
+  match take update {
+    :settlement(id, outcome) => @ledger.settle(id, outcome)
+    :part(id, part) => @ledger.confirm_part(id, part)
+    :revision(id, changes) => @ledger.revise(id, changes)
+    :new_limits(key, limits) => @ledger.set_limits(key, limits)
+  }
+
   proof waitlist.only_changed_keys_fall_behind(@waitlist, old @ledger, @ledger, changed)
   admission.reconsider(edit @ledger, edit @waitlist, changed)
 }

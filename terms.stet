@@ -67,6 +67,21 @@ pub spec fn Bag.is_held(self, id: ProposalId, key: K, amounts: [(K, Int)]) -> Bo
   min(@amount(id, key), 0) <= ledger.total_for(key, amounts) <= max(@amount(id, key), 0)
 }
 
+// Whether an update leaves every open proposal able to be confirmed.
+spec fn Bag.can_apply(self, update: Update<K>) -> Bool {
+  match update {
+    :settlement(id, _) => @is_open(id)
+    :part(id, part) => @is_open(id) and every key, amount in part {
+      @ledger.tallies.has(key) and @ledger.tallies[key].is_held(id, amount)
+    }
+    :revision(id, changes) => @is_open(id) and every key, amount in changes {
+      @ledger.tallies.has(key) and @ledger.tallies[key].fit(amount, without: id) == :certain
+    }
+    :new_limits(key, limits) =>
+      @ledger.tallies.get(key) is some(found) and found.stays_within(limits)
+  }
+}
+
 // Whether a proposal of these amounts has been given the next id, with the others left as they
 // were.
 spec fn Bag.has_added(self, before: Bag<K>, id: ProposalId, amounts: [(K, Int)]) -> Bool {
