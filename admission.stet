@@ -177,7 +177,7 @@ fn decide<K: Key + Copy + Owned>(
         keys.has(key)
           == (changes.has(key) and (old ledger).tallies[key].fit(changes[key]) == :hopeless)
       })
-      and (old ledger).has_fit(changes, :hopeless, none)
+      and (old ledger).has_fit(changes, :hopeless, :as_new)
       and not ledger.open.has(id)
       and not waitlist.proposals.has(id)
   }
@@ -190,7 +190,7 @@ fn decide<K: Key + Copy + Owned>(
       :admitted(id)
     }
     :doubtful => none
-    :hopeless => :refused(id, ledger.hopeless_keys(waitlist.remove(id)))
+    :hopeless => :refused(id, ledger.hopeless_keys(waitlist.remove(id), :as_new))
   }
 }
 

@@ -10,6 +10,7 @@ pub module
 part terms, proofs/escrow
 
 import ./admission
+import ./basis { Basis }
 import ./ids
 import ./ledger { Changes, Ledger }
 import ./tally { Fit, Outcome, Tally }
@@ -162,7 +163,7 @@ pub fn Bag.propose(edit self, amounts: [(K, Int)]) -> Answer<K> fails UnknownKey
   }
 
   changes = @totals(amounts)
-  match @ledger.fit(changes) {
+  match @ledger.fit(changes, :as_new) {
     :certain => {
       id = @new_id()
       admission.accept(edit @ledger, edit @waitlist, id, changes)
@@ -170,11 +171,11 @@ pub fn Bag.propose(edit self, amounts: [(K, Int)]) -> Answer<K> fails UnknownKey
     }
     :doubtful => {
       id = @new_id()
-      deciders = @ledger.deciders(changes)
+      deciders = @ledger.deciders(changes, :as_new)
       @waitlist.add(id, changes, @ledger)
       :undecided(id, deciders)
     }
-    :hopeless => :impossible(@ledger.hopeless_keys(changes))
+    :hopeless => :impossible(@ledger.hopeless_keys(changes, :as_new))
   }
 }
 
@@ -327,17 +328,17 @@ pub fn Bag.revise(edit self, id: ProposalId, amounts: [(K, Int)]) -> Revision<K>
 
   if not @is_open(id) and not @is_waiting(id) { fail SettleError.unknown_proposal }
   changes = @totals(amounts)
+  basis = @basis_for(id)
   proof revision_is_judged_by_tallies(self, id, amounts, changes)
-  match @ledger.fit(changes, without: id) {
+  match @ledger.fit(changes, basis) {
     :certain => :accepted(@accept_revision(id, changes))
-    :doubtful if @is_open(id) => :not_now(@ledger.deciders(changes, without: id))
     :doubtful => {
-      proof ledger.doubt_is_real(@ledger, id, changes)
-      deciders = @ledger.deciders(changes)
+      deciders = @ledger.deciders(changes, basis)
+      if @is_open(id) { return :not_now(deciders) }
       @waitlist.revise(id, changes, @ledger)
       :undecided(deciders)
     }
-    :hopeless => :impossible(@ledger.hopeless_keys(changes, without: id))
+    :hopeless => :impossible(@ledger.hopeless_keys(changes, basis))
   }
 }
 
@@ -376,7 +377,7 @@ pub fn Bag.set_limits(edit self, key: K, limits: Limits) -> List<Decision<K>> fa
 
   found = @ledger.tallies.get(key) else fail :unknown_key
   if not limits.min <= found.count <= limits.max { fail :count_outside }
-  if not found.stays_within(limits) { fail :not_now(ids.oldest_first(found.holders(none))) }
+  if not found.stays_within(limits) { fail :not_now(ids.oldest_first(found.holders())) }
   if limits == found.limits { return [] }
   @apply(:new_limits(key, limits))
 }
@@ -427,11 +428,11 @@ pub fn Bag.waiting_on(self, id: ProposalId) -> List<ProposalId>? {
   claim (result is not none) == @is_waiting(id)
   claim if result is some(deciders) {
     not deciders.is_empty() and ids.is_oldest_first(deciders) and every other: ProposalId {
-      deciders.has(other) == @ledger.is_decider(other, @waitlist.proposals[id], none)
+      deciders.has(other) == @ledger.is_decider(other, @waitlist.proposals[id], :as_new)
     }
   }
 
-  @ledger.deciders(try @waitlist.proposals.get(id))
+  @ledger.deciders(try @waitlist.proposals.get(id), :as_new)
 }
 
 // Returns what an open or waiting proposal has left, or none for any other id. Each key comes once,
@@ -500,10 +501,15 @@ fn Bag.settle(edit self, id: ProposalId, outcome: Outcome) -> List<Decision<K>> 
   @apply(:settlement(id, outcome))
 }
 
+// How a revision of this proposal is judged. Only an open one has old amounts to leave out.
+fn Bag.basis_for(self, id: ProposalId) -> Basis {
+  if @is_open(id) { :in_place_of(id) } else { :as_new }
+}
+
 fn Bag.accept_revision(edit self, id: ProposalId, take changes: Changes<K>) -> List<Decision<K>> {
   proved require @is_open(id) or @is_waiting(id)
   proved require every key, amount in changes {
-    @ledger.tallies.has(key) and @ledger.tallies[key].fit(amount, without: id) == :certain
+    @ledger.tallies.has(key) and @basis_for(id).fit(@ledger.tallies[key], amount) == :certain
   }
 
   claim identical(@ledger.open.get(id), some(old changes)) and @ledger.has_same_counts(old @ledger)
@@ -514,10 +520,6 @@ fn Bag.accept_revision(edit self, id: ProposalId, take changes: Changes<K>) -> L
   // A waiting proposal has nothing to release, so accepting it can't decide another.
   if @is_waiting(id) {
     _ = @waitlist.remove(id)
-    prove every key, amount in changes {
-      @ledger.tallies[key].fit(amount, without: id) == @ledger.tallies[key].fit(amount)
-    }
-
     admission.accept(edit @ledger, edit @waitlist, id, changes)
     return []
   }

@@ -2,6 +2,7 @@
 
 part proofs/ledger
 
+import ./basis { Basis }
 import ./ids { ProposalId }
 import ./peak { Peak, trim }
 import ./tally { Amount, Fit, Limits, Outcome, Tally }
@@ -81,16 +82,16 @@ pub spec fn Ledger.has_keys_of(self, changes: Changes<K>) -> Bool {
 }
 
 // Whether there's a key that these changes fit in this way.
-pub spec fn Ledger.has_fit(self, changes: Changes<K>, fit: Fit, without: ProposalId?) -> Bool {
+pub spec fn Ledger.has_fit(self, changes: Changes<K>, fit: Fit, basis: Basis) -> Bool {
   any key, amount in changes {
-    @tallies.has(key) and @tallies[key].fit(amount, without) == fit
+    @tallies.has(key) and basis.fit(@tallies[key], amount) == fit
   }
 }
 
 // Whether these changes can neither be accepted nor ruled out yet.
 pub spec fn Ledger.is_in_doubt(self, changes: Changes<K>) -> Bool {
   (every key, amount in changes { @tallies.has(key) and @tallies[key].fit(amount) != :hopeless })
-    and @has_fit(changes, :doubtful, none)
+    and @has_fit(changes, :doubtful, :as_new)
 }
 
 // Whether there's a key that these changes might not fit.
@@ -106,19 +107,18 @@ pub spec fn Ledger.would_overrun(self, key: K, amount: Amount) -> Bool {
   not found.limits.min <= found.count + amount <= found.limits.max
 }
 
-// A proposal fits as badly as its worst key does. Here and below, a revision is judged `without`
-// the proposal that it would replace.
-internal fn Ledger.fit(self, changes: Changes<K>, without: ProposalId? = none) -> Fit {
+// A proposal fits as badly as its worst key does.
+internal fn Ledger.fit(self, changes: Changes<K>, basis: Basis) -> Fit {
   proved require @has_keys_of(changes)
-  claim (result == :hopeless) == @has_fit(changes, :hopeless, without)
+  claim (result == :hopeless) == @has_fit(changes, :hopeless, basis)
   claim (result == :doubtful)
-    == (@has_fit(changes, :doubtful, without) and not @has_fit(changes, :hopeless, without))
+    == (@has_fit(changes, :doubtful, basis) and not @has_fit(changes, :hopeless, basis))
   claim (result == :certain)
-    == every key, amount in changes { @tallies[key].fit(amount, without) == :certain }
+    == every key, amount in changes { basis.fit(@tallies[key], amount) == :certain }
 
   var worst = Fit.certain
   for key, amount in changes {
-    match @tallies[key].fit(amount, without) {
+    match basis.fit(@tallies[key], amount) {
       :certain => {}
       :doubtful => worst = :doubtful
       :hopeless => return :hopeless
@@ -128,17 +128,13 @@ internal fn Ledger.fit(self, changes: Changes<K>, without: ProposalId? = none) -
   worst
 }
 
-internal fn Ledger.hopeless_keys(
-  self,
-  changes: Changes<K>,
-  without: ProposalId? = none,
-) -> List<K> {
+internal fn Ledger.hopeless_keys(self, changes: Changes<K>, basis: Basis) -> List<K> {
   proved require @has_keys_of(changes)
   claim every key: K {
-    result.has(key) == (changes.has(key) and @tallies[key].fit(changes[key], without) == :hopeless)
+    result.has(key) == (changes.has(key) and basis.fit(@tallies[key], changes[key]) == :hopeless)
   }
 
-  changes.filter_map((key, amount) => if @tallies[key].fit(amount, without) == :hopeless {
+  changes.filter_map((key, amount) => if basis.fit(@tallies[key], amount) == :hopeless {
     key
   } else {
     none
@@ -146,50 +142,41 @@ internal fn Ledger.hopeless_keys(
 }
 
 // Returns the open proposals that change a key on which these changes are in doubt, oldest first.
-internal fn Ledger.deciders(
-  self,
-  changes: Changes<K>,
-  without: ProposalId? = none,
-) -> List<ProposalId> {
+internal fn Ledger.deciders(self, changes: Changes<K>, basis: Basis) -> List<ProposalId> {
   proved require @has_keys_of(changes)
-  claim every id: ProposalId { result.has(id) == @is_decider(id, changes, without) }
-  claim if @has_fit(changes, :doubtful, without) { not result.is_empty() }
+  claim every id: ProposalId { result.has(id) == @is_decider(id, changes, basis) }
+  claim if @has_fit(changes, :doubtful, basis) { not result.is_empty() }
   claim ids.is_oldest_first(result)
 
   var deciders = List<ProposalId>()
   for key, amount in changes {
     invariant every id: ProposalId {
       deciders.has(id)
-        == (id != without and any each, change in changes {
+        == (basis != :in_place_of(id) and any each, change in changes {
           not _rest.has(each)
-            and @tallies[each].fit(change, without) == :doubtful
+            and basis.fit(@tallies[each], change) == :doubtful
             and @amount(id, each) != 0
         })
     }
 
     invariant every each, change in changes {
-      if not _rest.has(each) and @tallies[each].fit(change, without) == :doubtful {
+      if not _rest.has(each) and basis.fit(@tallies[each], change) == :doubtful {
         not deciders.is_empty()
       }
     }
 
     found = @tallies[key]
     prove every id: ProposalId { (found.holds.get(id) else 0) == @amount(id, key) }
-    if found.fit(amount, without) == :doubtful { deciders.append(found.holders(without)) }
+    if basis.fit(found, amount) == :doubtful { deciders.append(basis.holders(found)) }
   }
 
   prove if not deciders.is_empty() { deciders.has(deciders[0]) }
   ids.oldest_first(deciders)
 }
 
-pub spec fn Ledger.is_decider(
-  self,
-  id: ProposalId,
-  changes: Changes<K>,
-  without: ProposalId?,
-) -> Bool {
-  id != without and any key, amount in changes {
-    @tallies.has(key) and @tallies[key].fit(amount, without) == :doubtful and @amount(id, key) != 0
+pub spec fn Ledger.is_decider(self, id: ProposalId, changes: Changes<K>, basis: Basis) -> Bool {
+  basis != :in_place_of(id) and any key, amount in changes {
+    @tallies.has(key) and basis.fit(@tallies[key], amount) == :doubtful and @amount(id, key) != 0
   }
 }
 
@@ -252,7 +239,7 @@ internal fn Ledger.settle(edit self, id: ProposalId, outcome: Outcome) {
   }
 
   claim every waiting: Changes<K> {
-    if (old self).is_in_doubt(waiting) and not (old self).is_decider(id, waiting, none) {
+    if (old self).is_in_doubt(waiting) and not (old self).is_decider(id, waiting, :as_new) {
       @is_in_doubt(waiting)
     }
   }
@@ -277,7 +264,7 @@ internal fn Ledger.settle(edit self, id: ProposalId, outcome: Outcome) {
 internal fn Ledger.revise(edit self, id: ProposalId, take changes: Changes<K>) {
   proved require @open.has(id)
   proved require every key, amount in changes {
-    @tallies.has(key) and @tallies[key].fit(amount, without: id) == :certain
+    @tallies.has(key) and Basis.in_place_of(id).fit(@tallies[key], amount) == :certain
   }
 
   claim identical(@open.get(id), some(old changes)) and @has_other_proposals_of(old self, id)
@@ -287,7 +274,7 @@ internal fn Ledger.revise(edit self, id: ProposalId, take changes: Changes<K>) {
   }
 
   claim every waiting: Changes<K> {
-    if (old self).is_in_doubt(waiting) and not (old self).is_decider(id, waiting, none) {
+    if (old self).is_in_doubt(waiting) and not (old self).is_decider(id, waiting, :as_new) {
       @is_in_doubt(waiting)
     }
   }

@@ -25,9 +25,11 @@ test "an accepted proposal holds an amount in each of its keys" {
 
 test "a proposal fits as badly as its worst key" {
   ledger = busy_ledger()
-  expect ledger.fit(changes(-2, 3)) == :certain
-  expect ledger.fit(changes(-3, 3)) == :doubtful and ledger.fit(changes(-2, 4)) == :doubtful
-  expect ledger.fit(changes(-6, 4)) == :hopeless and ledger.fit(changes(-3, 6)) == :hopeless
+  expect ledger.fit(changes(-2, 3), :as_new) == :certain
+  expect ledger.fit(changes(-3, 3), :as_new) == :doubtful
+    and ledger.fit(changes(-2, 4), :as_new) == :doubtful
+  expect ledger.fit(changes(-6, 4), :as_new) == :hopeless
+    and ledger.fit(changes(-3, 6), :as_new) == :hopeless
 }
 
 test "confirming changes every key" {
@@ -46,7 +48,7 @@ test "a proposal isn't in the way of its own revision" {
   var ledger = busy_ledger()
   other = ProposalId { number: 2 }
   ledger.accept(other, changes(-1, 0))
-  expect ledger.fit(changes(-4, 5), without: order) == :certain
-  expect ledger.deciders(changes(-5, 5), without: order) == [other]
-  expect ledger.hopeless_keys(changes(-5, -6), without: order) == ["bolts"]
+  expect ledger.fit(changes(-4, 5), :in_place_of(order)) == :certain
+  expect ledger.deciders(changes(-5, 5), :in_place_of(order)) == [other]
+  expect ledger.hopeless_keys(changes(-5, -6), :in_place_of(order)) == ["bolts"]
 }

@@ -24,6 +24,23 @@ internal fn Span.has(self, amount: Amount) -> Bool { @least <= amount <= @most }
 // The amounts that fit a key after every outcome of the open proposals, and after some outcome.
 internal data Room { sure: Span, possible: Span }
 
+// The room that these limits leave, for a count that could end anywhere from `lowest` to `highest`.
+internal fn Room.of(limits: Limits, lowest: Int, highest: Int) -> Room {
+  proved require limits.min <= lowest <= highest <= limits.max
+
+  floor = i128(limits.min)
+  ceiling = i128(limits.max)
+  Room {
+    sure: Span { least: floor - lowest, most: ceiling - highest },
+    possible: Span { least: floor - highest, most: ceiling - lowest },
+  }
+}
+
+internal fn Room.fit(self, amount: Amount) -> Fit {
+  if @sure.has(amount) { return :certain }
+  if @possible.has(amount) { :doubtful } else { :hopeless }
+}
+
 pub type Outcome = confirmed | canceled
 
 pub type Tally {
@@ -51,46 +68,22 @@ internal fn Tally.of(count: Int, limits: Limits) -> Tally? {
   Tally { limits, count, lowest: count, highest: count, holds: Map(), most_holds: Peak.new() }
 }
 
-// Returns the lowest and highest counts that the holds could reach, leaving out one proposal's.
-internal fn Tally.ends(self, without: ProposalId?) -> (Int, Int) {
-  claim @limits.min <= result.0 <= @count <= result.1 <= @limits.max
+internal fn Tally.fit(self, amount: Amount) -> Fit {
+  claim (result == :certain)
+    == (@limits.min <= @lowest + amount and @highest + amount <= @limits.max)
+  claim (result == :hopeless) == (@highest + amount < @limits.min or @limits.max < @lowest + amount)
 
-  id = without else return (@lowest, @highest)
-  own = @holds.get(id) else 0
-  prove @lowest - min(own, 0) <= @count <= @highest - max(own, 0)
-  (Int(@lowest - min(own, 0)), Int(@highest - max(own, 0)))
+  @room().fit(amount)
 }
 
-// A revision is judged `without` the hold of the proposal that it would replace.
-internal fn Tally.fit(self, amount: Amount, without: ProposalId? = none) -> Fit {
-  spec ends = @ends(without)
-  claim (result == :certain) == (@limits.min <= ends.0 + amount and ends.1 + amount <= @limits.max)
-  claim (result == :hopeless) == (ends.1 + amount < @limits.min or @limits.max < ends.0 + amount)
-
-  room = @room(without)
-  if room.sure.has(amount) { return :certain }
-  if room.possible.has(amount) { :doubtful } else { :hopeless }
-}
-
-internal fn Tally.room(self, without: ProposalId? = none) -> Room {
-  (lowest, highest) = @ends(without)
-  floor = i128(@limits.min)
-  ceiling = i128(@limits.max)
-  Room {
-    sure: Span { least: floor - lowest, most: ceiling - highest },
-    possible: Span { least: floor - highest, most: ceiling - lowest },
-  }
-}
+internal fn Tally.room(self) -> Room { Room.of(@limits, @lowest, @highest) }
 
 // Returns the open proposals that would change this count.
-internal fn Tally.holders(self, without: ProposalId?) -> List<ProposalId> {
-  claim every id: ProposalId {
-    result.has(id) == (id != without and (@holds.get(id) else 0) != 0)
-  }
+internal fn Tally.holders(self) -> List<ProposalId> {
+  claim every id: ProposalId { result.has(id) == ((@holds.get(id) else 0) != 0) }
+  claim if @lowest < @highest { not result.is_empty() }
 
-  claim if @ends(without).0 < @ends(without).1 { not result.is_empty() }
-
-  @holds.filter_map((id, amount) => if amount != 0 and id != without { id } else { none })
+  @holds.filter_map((id, amount) => if amount != 0 { id } else { none })
 }
 
 // Sets an amount aside until its proposal is settled.

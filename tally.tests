@@ -33,12 +33,3 @@ test "settling narrows the range" {
   tally.settle(second, :canceled)
   expect tally.range() == (2, 2, 2)
 }
-
-test "a change can be judged without one of the holds" {
-  tally = busy_tally()
-  expect [-5, 1].all(amount => tally.fit(amount, without: first) == :certain)
-  expect [-9, -6, 2, 5].all(amount => tally.fit(amount, without: first) == :doubtful)
-  expect [-10, 6].all(amount => tally.fit(amount, without: first) == :hopeless)
-  expect tally.ends(without: second) == (2, 5) and tally.holders(without: second) == [first]
-  expect tally.ends(without: ProposalId { number: 3 }) == (2, 9)
-}

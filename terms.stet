@@ -75,7 +75,8 @@ spec fn Bag.can_apply(self, update: Update<K>) -> Bool {
       @ledger.tallies.has(key) and @ledger.tallies[key].is_held(id, amount)
     }
     :revision(id, changes) => @is_open(id) and every key, amount in changes {
-      @ledger.tallies.has(key) and @ledger.tallies[key].fit(amount, without: id) == :certain
+      @ledger.tallies.has(key)
+        and Basis.in_place_of(id).fit(@ledger.tallies[key], amount) == :certain
     }
     :new_limits(key, limits) =>
       @ledger.tallies.get(key) is some(found) and found.stays_within(limits)
@@ -190,6 +191,6 @@ spec fn Bag.has_wronged_nobody(self, before: Bag<K>, decisions: [Decision<K>]) -
 // Whether every other proposal that was waiting, but not on this one, is still waiting.
 spec fn Bag.has_kept_bystanders(self, before: Bag<K>, id: ProposalId) -> Bool {
   every other, changes in before.waitlist.proposals {
-    other == id or before.ledger.is_decider(id, changes, none) or @is_waiting(other)
+    other == id or before.ledger.is_decider(id, changes, :as_new) or @is_waiting(other)
   }
 }

@@ -12,7 +12,7 @@ proof fn revision_is_judged_by_tallies<K: Key + Copy + Owned>(
   claim every key: K {
     bag.revised_fit(id, key, amounts)
       == if changes.has(key) {
-        bag.ledger.tallies[key].fit(changes[key], without: id)
+        bag.basis_for(id).fit(bag.ledger.tallies[key], changes[key])
       } else {
         :certain
       }

@@ -1,21 +1,5 @@
-// Lemmas about when changes are in doubt.
+// A lemma for the proof that a revision leaves bystanders in doubt.
 part of ledger
-
-// Leaving out a proposal that isn't open makes no difference.
-pub proof fn doubt_is_real<K: Key + Copy + Owned>(
-  ledger: Ledger<K>,
-  id: ProposalId,
-  changes: Changes<K>,
-) {
-  require not ledger.open.has(id) and ledger.has_keys_of(changes)
-  require ledger.has_fit(changes, :doubtful, id) and not ledger.has_fit(changes, :hopeless, id)
-  claim ledger.is_in_doubt(changes)
-
-  // It holds nothing in any key.
-  prove every key, amount in changes {
-    ledger.tallies[key].fit(amount, without: id) == ledger.tallies[key].fit(amount)
-  }
-}
 
 pub proof fn doubt_survives_accepting<K: Key + Copy + Owned>(
   before: Ledger<K>,

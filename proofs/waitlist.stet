@@ -9,7 +9,7 @@ internal proof fn counts_give_the_fit<K: Key + Copy + Owned>(
   require waitlist.proposals.has(id) and waitlist.is_current(ledger, [])
 
   spec changes = waitlist.proposals[id]
-  claim (waitlist.fit(id) == :hopeless) == ledger.has_fit(changes, :hopeless, none)
+  claim (waitlist.fit(id) == :hopeless) == ledger.has_fit(changes, :hopeless, :as_new)
   claim (waitlist.fit(id) == :doubtful) == ledger.is_in_doubt(changes)
   claim (waitlist.fit(id) == :certain) == every key, amount in changes {
     ledger.tallies.has(key) and ledger.tallies[key].fit(amount) == :certain
