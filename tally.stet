@@ -103,10 +103,7 @@ internal fn Tally.settle(edit self, id: ProposalId, outcome: Outcome) {
   trim(edit @holds, edit @most_holds)
   prove @lowest - min(amount, 0) <= @count <= @highest - max(amount, 0)
   match outcome {
-    :confirmed => {
-      @count = Int(amount + @count)
-      if amount < 0 { @highest = Int(amount + @highest) } else { @lowest = Int(amount + @lowest) }
-    }
+    :confirmed => confirm_amount(amount, edit @lowest, edit @count, edit @highest)
     :canceled => {
       if amount < 0 { @lowest = Int(@lowest - amount) } else { @highest = Int(@highest - amount) }
     }
@@ -125,8 +122,16 @@ internal fn Tally.confirm_part(edit self, id: ProposalId, amount: Amount) {
 
   prove @lowest - min(@holds[id], 0) <= @count <= @highest - max(@holds[id], 0)
   @holds[id] -= amount
-  @count = Int(amount + @count)
-  if amount < 0 { @highest = Int(amount + @highest) } else { @lowest = Int(amount + @lowest) }
+  confirm_amount(amount, edit @lowest, edit @count, edit @highest)
+}
+
+// A confirmed amount changes the count, and the end of the range that didn't include it yet. This
+// can't take a Tally, whose claims don't hold until both the holds and the counts have changed.
+fn confirm_amount(amount: Amount, edit lowest: Int, edit count: Int, edit highest: Int) {
+  proved require lowest - min(amount, 0) <= count <= highest - max(amount, 0)
+
+  count = Int(amount + count)
+  if amount < 0 { highest = Int(amount + highest) } else { lowest = Int(amount + lowest) }
 }
 
 // Whether the count would be within these limits however the open proposals were settled.
