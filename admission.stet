@@ -194,7 +194,7 @@ fn decide<K: Key + Copy + Owned>(
   }
 }
 
-// Opens a proposal that's safe, which may take room that waiting ones were sure of.
+// Opens a proposal that's safe, which may put a waiting one in doubt on more keys.
 internal fn accept<K: Key + Copy + Owned>(
   edit ledger: Ledger<K>,
   edit waitlist: Waitlist<K>,

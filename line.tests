@@ -15,14 +15,14 @@ fn five_asks() -> Line {
 
 test "asks are found by their exact amounts, on either side of 0" {
   line = five_asks()
-  expect line.only_in(room(-2, 3).sure, room(-1, 2).sure) == ids([2, 1, 5])
-  expect line.only_in(room(-1, 9).sure, room(-9, 0).sure) == ids([1, 5])
-  expect line.only_in(room(-9, 9).sure, room(-2, 3).sure).is_empty()
-  expect line.only_in(room(-1, 2).sure, room(0, 0).sure).is_empty()
+  expect line.only_in(room(-2, 3).certain, room(-1, 2).certain) == ids([2, 1, 5])
+  expect line.only_in(room(-1, 9).certain, room(-9, 0).certain) == ids([1, 5])
+  expect line.only_in(room(-9, 9).certain, room(-2, 3).certain).is_empty()
+  expect line.only_in(room(-1, 2).certain, room(0, 0).certain).is_empty()
 }
 
 test "an ask that's removed isn't found" {
   var line = five_asks()
   line.remove(ProposalId { number: 1 })
-  expect line.only_in(room(0, 3).sure, room(0, 0).sure) == ids([5])
+  expect line.only_in(room(0, 3).certain, room(0, 0).certain) == ids([5])
 }

@@ -21,8 +21,9 @@ internal type Span { internal readonly least: Amount, internal readonly most: Am
 
 internal fn Span.has(self, amount: Amount) -> Bool { @least <= amount <= @most }
 
-// The amounts that fit a key after every outcome of the open proposals, and after some outcome.
-internal data Room { sure: Span, possible: Span }
+// The amounts whose fit on a key is certain, and the wider span of those that aren't hopeless. The
+// ones in between are doubtful.
+internal data Room { certain: Span, not_hopeless: Span }
 
 // The room that these limits leave, for a count that could end anywhere from `lowest` to `highest`.
 internal fn Room.of(limits: Limits, lowest: Int, highest: Int) -> Room {
@@ -31,14 +32,14 @@ internal fn Room.of(limits: Limits, lowest: Int, highest: Int) -> Room {
   floor = i128(limits.min)
   ceiling = i128(limits.max)
   Room {
-    sure: Span { least: floor - lowest, most: ceiling - highest },
-    possible: Span { least: floor - highest, most: ceiling - lowest },
+    certain: Span { least: floor - lowest, most: ceiling - highest },
+    not_hopeless: Span { least: floor - highest, most: ceiling - lowest },
   }
 }
 
 internal fn Room.fit(self, amount: Amount) -> Fit {
-  if @sure.has(amount) { return :certain }
-  if @possible.has(amount) { :doubtful } else { :hopeless }
+  if @certain.has(amount) { return :certain }
+  if @not_hopeless.has(amount) { :doubtful } else { :hopeless }
 }
 
 pub type Outcome = confirmed | canceled

@@ -16,8 +16,8 @@ type KeyCounts = Map<ProposalId, Int>
 pub type Waitlist<K: Key + Copy + Owned> {
   pub readonly proposals: Map<ProposalId, Changes<K>>,
   lines: Map<K, Line>,
-  // The keys that aren't sure to have room for a proposal, and those of them that can't have.
-  unsure: KeyCounts,
+  // How many of a proposal's keys it isn't certain to fit, and how many of those are hopeless.
+  not_certain: KeyCounts,
   hopeless: KeyCounts,
   most_proposals: Peak,
   most_lines: Peak,
@@ -29,11 +29,11 @@ pub type Waitlist<K: Key + Copy + Owned> {
   claim every _, line in @lines { not line.asks.is_empty() }
   // Just the waiting proposals have counts, which agree with the room that their lines record.
   claim every id: ProposalId {
-    @unsure.has(id) == @proposals.has(id) and @hopeless.has(id) == @proposals.has(id)
+    @not_certain.has(id) == @proposals.has(id) and @hopeless.has(id) == @proposals.has(id)
   }
   claim every id, changes in @proposals {
-    @unsure.get(id) == unsure_keys(changes, @lines)
-      and @hopeless.get(id) == hopeless_keys(changes, @lines)
+    @not_certain.get(id) == not_certain_count(changes, @lines)
+      and @hopeless.get(id) == hopeless_count(changes, @lines)
   }
 
 internal fn Waitlist.new() -> Waitlist<K> {
@@ -42,7 +42,7 @@ internal fn Waitlist.new() -> Waitlist<K> {
   Waitlist {
     proposals: Map(),
     lines: Map(),
-    unsure: Map(),
+    not_certain: Map(),
     hopeless: Map(),
     most_proposals: Peak.new(),
     most_lines: Peak.new(),
@@ -75,8 +75,8 @@ internal fn Waitlist.add(edit self, id: ProposalId, take changes: Changes<K>, le
   }
 
   prove every other, others in @proposals {
-    unsure_keys(others, @lines) == unsure_keys(others, old @lines)
-      and hopeless_keys(others, @lines) == hopeless_keys(others, old @lines)
+    not_certain_count(others, @lines) == not_certain_count(others, old @lines)
+      and hopeless_count(others, @lines) == hopeless_count(others, old @lines)
   } by {
     prove every key, amount in others {
       ask_in(old @lines, key, other) == amount and ask_in(@lines, key, other) == amount
@@ -87,9 +87,9 @@ internal fn Waitlist.add(edit self, id: ProposalId, take changes: Changes<K>, le
 
   prove every key, amount in changes { ask_in(@lines, key, id) == amount }
   proof counts_are_of_keys(changes, @lines)
-  prove hopeless_keys(changes, @lines) == 0
-  @unsure[id] = changes.count((key, amount) => not @lines[key].room.sure.has(amount))
-  prove @unsure[id] == unsure_keys(changes, @lines)
+  prove hopeless_count(changes, @lines) == 0
+  @not_certain[id] = changes.count((key, amount) => not @lines[key].room.certain.has(amount))
+  prove @not_certain[id] == not_certain_count(changes, @lines)
   @hopeless[id] = 0
   @proposals[id] = changes
 }
@@ -104,10 +104,10 @@ internal fn Waitlist.remove(edit self, id: ProposalId) -> Changes<K> {
   }
 
   changes = @proposals.swap_remove(id) else never
-  @unsure.swap_remove(id)
+  @not_certain.swap_remove(id)
   @hopeless.swap_remove(id)
   if trim(edit @proposals, edit @most_proposals) {
-    @unsure.shrink_to_fit()
+    @not_certain.shrink_to_fit()
     @hopeless.shrink_to_fit()
   }
 
@@ -137,8 +137,8 @@ internal fn Waitlist.remove(edit self, id: ProposalId) -> Changes<K> {
   }
 
   prove every other, others in @proposals {
-    unsure_keys(others, @lines) == unsure_keys(others, old @lines)
-      and hopeless_keys(others, @lines) == hopeless_keys(others, old @lines)
+    not_certain_count(others, @lines) == not_certain_count(others, old @lines)
+      and hopeless_count(others, @lines) == hopeless_count(others, old @lines)
   } by {
     prove every key, amount in others {
       ask_in(old @lines, key, other) == amount and ask_in(@lines, key, other) == amount
@@ -170,7 +170,7 @@ internal fn Waitlist.fit(self, id: ProposalId) -> Fit {
   proved require @proposals.has(id)
 
   if @hopeless[id] > 0 { return :hopeless }
-  if @unsure[id] > 0 { :doubtful } else { :certain }
+  if @not_certain[id] > 0 { :doubtful } else { :certain }
 }
 
 // Returns those of these keys that some waiting proposal names.
@@ -221,17 +221,17 @@ fn Waitlist.set_room(edit self, key: K, room: Room) -> List<ProposalId> {
   spec was = (old @lines)[key].room
   claim every id in result {
     @proposals.has(id)
-      and (was.sure.has(@amount(id, key)) != room.sure.has(@amount(id, key))
-        or was.possible.has(@amount(id, key)) != room.possible.has(@amount(id, key)))
+      and (was.certain.has(@amount(id, key)) != room.certain.has(@amount(id, key))
+        or was.not_hopeless.has(@amount(id, key)) != room.not_hopeless.has(@amount(id, key)))
   }
 
   edit line = @lines[key]
   before = replace(edit line.room, room)
-  moved = recount(edit @unsure, line, before.sure, room.sure)
-    + recount(edit @hopeless, line, before.possible, room.possible)
+  moved = recount(edit @not_certain, line, before.certain, room.certain)
+    + recount(edit @hopeless, line, before.not_hopeless, room.not_hopeless)
   prove every id, changes in @proposals {
-    @unsure.get(id) == unsure_keys(changes, @lines)
-      and @hopeless.get(id) == hopeless_keys(changes, @lines)
+    @not_certain.get(id) == not_certain_count(changes, @lines)
+      and @hopeless.get(id) == hopeless_count(changes, @lines)
   } by {
     prove ask_in(old @lines, key, id) == changes.get(key)
     counts_follow_one_key(changes, old @lines, @lines, key)
@@ -286,22 +286,22 @@ spec fn ask_in<K: Key + Copy + Owned>(lines: Map<K, Line>, key: K, id: ProposalI
   if lines.has(key) and lines[key].asks.has(id) { lines[key].asks[id] } else { none }
 }
 
-spec fn unsure_keys<K: Key + Copy + Owned>(changes: Changes<K>, lines: Map<K, Line>) -> Int {
+spec fn not_certain_count<K: Key + Copy + Owned>(changes: Changes<K>, lines: Map<K, Line>) -> Int {
   opaque
 
   claim 0 <= result <= changes.size
 
   changes.entry_list()
-    .count(each => lines.has(each.key) and not lines[each.key].room.sure.has(each.value))
+    .count(each => lines.has(each.key) and not lines[each.key].room.certain.has(each.value))
 }
 
-spec fn hopeless_keys<K: Key + Copy + Owned>(changes: Changes<K>, lines: Map<K, Line>) -> Int {
+spec fn hopeless_count<K: Key + Copy + Owned>(changes: Changes<K>, lines: Map<K, Line>) -> Int {
   opaque
 
   claim 0 <= result <= changes.size
 
   changes.entry_list()
-    .count(each => lines.has(each.key) and not lines[each.key].room.possible.has(each.value))
+    .count(each => lines.has(each.key) and not lines[each.key].room.not_hopeless.has(each.value))
 }
 
 // How a count of keys changes when one key's span does.

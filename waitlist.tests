@@ -63,5 +63,5 @@ test "an emptied list keeps nothing" {
   var waitlist = three_waiting()
   for number in 1..=3 { _ = waitlist.remove(id(number)) }
   expect waitlist.proposals.is_empty() and waitlist.lines.is_empty()
-  expect waitlist.unsure.is_empty() and waitlist.hopeless.is_empty()
+  expect waitlist.not_certain.is_empty() and waitlist.hopeless.is_empty()
 }

@@ -19,8 +19,9 @@ internal proof fn counts_give_the_fit<K: Key + Copy + Owned>(
   prove every key, amount in changes {
     waitlist.lines.has(key)
       and ledger.tallies.has(key)
-      and waitlist.lines[key].room.sure.has(amount) == (ledger.tallies[key].fit(amount) == :certain)
-      and waitlist.lines[key].room.possible.has(amount)
+      and waitlist.lines[key].room.certain.has(amount)
+        == (ledger.tallies[key].fit(amount) == :certain)
+      and waitlist.lines[key].room.not_hopeless.has(amount)
         == (ledger.tallies[key].fit(amount) != :hopeless)
   }
 
@@ -47,10 +48,11 @@ internal proof fn only_changed_keys_fall_behind<K: Key + Copy + Owned>(
 }
 
 proof fn counts_are_of_keys<K: Key + Copy + Owned>(changes: Changes<K>, lines: Map<K, Line>) {
-  claim (unsure_keys(changes, lines) > 0)
-    == any key, amount in changes { lines.has(key) and not lines[key].room.sure.has(amount) }
-  claim (hopeless_keys(changes, lines) > 0)
-    == any key, amount in changes { lines.has(key) and not lines[key].room.possible.has(amount) }
+  claim (not_certain_count(changes, lines) > 0)
+    == any key, amount in changes { lines.has(key) and not lines[key].room.certain.has(amount) }
+  claim (hopeless_count(changes, lines) > 0) == any key, amount in changes {
+    lines.has(key) and not lines[key].room.not_hopeless.has(amount)
+  }
 }
 
 proof fn counts_stand<K: Key + Copy + Owned>(
@@ -62,8 +64,8 @@ proof fn counts_stand<K: Key + Copy + Owned>(
     before.has(key) and lines.has(key) and lines[key].room == before[key].room
   }
 
-  claim unsure_keys(changes, lines) == unsure_keys(changes, before)
-  claim hopeless_keys(changes, lines) == hopeless_keys(changes, before)
+  claim not_certain_count(changes, lines) == not_certain_count(changes, before)
+  claim hopeless_count(changes, lines) == hopeless_count(changes, before)
 }
 
 proof fn counts_follow_one_key<K: Key + Copy + Owned>(
@@ -78,8 +80,8 @@ proof fn counts_follow_one_key<K: Key + Copy + Owned>(
   }
 
   spec amount = changes.get(key) else 0
-  claim unsure_keys(changes, lines) - unsure_keys(changes, before)
-    == step_between(before[key].room.sure, lines[key].room.sure, amount)
-  claim hopeless_keys(changes, lines) - hopeless_keys(changes, before)
-    == step_between(before[key].room.possible, lines[key].room.possible, amount)
+  claim not_certain_count(changes, lines) - not_certain_count(changes, before)
+    == step_between(before[key].room.certain, lines[key].room.certain, amount)
+  claim hopeless_count(changes, lines) - hopeless_count(changes, before)
+    == step_between(before[key].room.not_hopeless, lines[key].room.not_hopeless, amount)
 }

@@ -41,7 +41,7 @@ fn a_plan_gets_its_keys_one_by_one(keys: [Int], is_widened: Bool) {
   }
 }
 
-// What leaves a key without sure room for the plan.
+// What puts the plan in doubt on a key.
 type Squeeze = job(ProposalId) | narrow_limits
 
 fn squeeze(edit bag: Bag<Int>, key: Int, edit rng: random.Rng) -> Squeeze {
