@@ -1,5 +1,5 @@
-// Reconsiders the waiting proposals after an open one has been settled, revised or partly
-// confirmed, or a key's limits have changed.
+// Opens proposals, whether they're new or were waiting. It also reconsiders the waiting ones after
+// an open one has been settled, revised or partly confirmed, or a key's limits have changed.
 
 part proofs/admission
 
@@ -194,7 +194,8 @@ fn decide<K: Key + Copy + Owned>(
   }
 }
 
-// Opens a proposal that's safe, which may put a waiting one in doubt on more keys.
+// Opens a proposal that's safe, whether it's new, admitted, or revised as it waits. That may put
+// waiting ones in doubt on more keys, so the waitlist has to follow.
 internal fn accept<K: Key + Copy + Owned>(
   edit ledger: Ledger<K>,
   edit waitlist: Waitlist<K>,

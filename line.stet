@@ -8,6 +8,10 @@ import ./ids { ProposalId }
 import ./peak { Peak, trim }
 import ./tally { Amount, Room, Span }
 
+// The most entries that Stet's Map has room for (`stet doc PROVE-MORE.grows`). So it's also the
+// most asks in a line, and the most keys in a proposal.
+internal const max_map_size = (1 << 32) - 1
+
 // An amount, and the number of the proposal that asks for it.
 type Place = (Amount, Int)
 
@@ -44,7 +48,7 @@ internal fn Line.add(edit self, id: ProposalId, amount: Amount) {
 
 // A full SortedMap panics. Only a plain `require` lets the prover see that this one isn't full.
 fn add_place(edit order: SortedMap<Place, ()>, place: Place) {
-  require order.size < 1 << 32
+  require order.size <= max_map_size
 
   _ = order.put(place, ())
 }
@@ -63,7 +67,9 @@ internal fn Line.remove(edit self, id: ProposalId) {
   if trim(edit @asks, edit @most_asks) { @order = copy @order }
 }
 
-// Returns the proposals whose amounts are in one span and not in the other, once each.
+// Returns the proposals whose amounts are in one span and not in the other, once each. Every span
+// holds 0, so two always overlap, and one can only reach past the other at its ends. What it adds
+// at the low end are withdrawals, and at the high end additions.
 internal fn Line.only_in(self, span: Span, other: Span) -> List<ProposalId> {
   claim every id: ProposalId {
     result.has(id) == (@asks.get(id) is some(amount) and span.has(amount) and not other.has(amount))
@@ -74,8 +80,10 @@ internal fn Line.only_in(self, span: Span, other: Span) -> List<ProposalId> {
   @withdrawals(span.least, other.least) + @additions(other.most, span.most)
 }
 
-// Returns the proposals that ask for at least `low`, but less than `high`.
+// Returns the proposals that ask for at least `low`, but less than `high`. Those amounts are all
+// negative, since `high` is the low end of a span.
 fn Line.withdrawals(self, low: Amount, high: Amount) -> List<ProposalId> {
+  proved require high <= 0
   claim every id: ProposalId {
     result.has(id) == (@asks.get(id) is some(amount) and low <= amount < high)
   }
@@ -87,8 +95,10 @@ fn Line.withdrawals(self, low: Amount, high: Amount) -> List<ProposalId> {
   ids_in(@order.iter().at_least((low, Int.min_value())).less_than((high, Int.min_value())))
 }
 
-// Returns the proposals that ask for more than `low`, but at most `high`.
+// Returns the proposals that ask for more than `low`, but at most `high`. Those amounts are all
+// positive, since `low` is the high end of a span.
 fn Line.additions(self, low: Amount, high: Amount) -> List<ProposalId> {
+  proved require low >= 0
   claim every id: ProposalId {
     result.has(id) == (@asks.get(id) is some(amount) and low < amount <= high)
   }

@@ -15,7 +15,8 @@ pub type Amount = i128
 // Whether a change fits the limits after every outcome of the open proposals, some, or none.
 pub type Fit = certain | doubtful | hopeless
 
-// The amounts from `least` to `most`, inclusive.
+// The amounts from `least` to `most`, inclusive. A span always holds 0, since changing nothing
+// fits.
 internal type Span { internal readonly least: Amount, internal readonly most: Amount }
   claim @least <= 0 <= @most
 

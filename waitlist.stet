@@ -6,7 +6,7 @@ part proofs/waitlist
 
 import ./ids { ProposalId }
 import ./ledger { Changes, Ledger }
-import ./line { Line }
+import ./line { Line, max_map_size }
 import ./peak { Peak, trim }
 import ./tally { Amount, Fit, Room, Span }
 
@@ -74,17 +74,7 @@ internal fn Waitlist.add(edit self, id: ProposalId, take changes: Changes<K>, le
     @lines.get_or_insert(key, Line.new(ledger.tallies[key].room())).add(id, amount)
   }
 
-  prove every other, others in @proposals {
-    not_certain_count(others, @lines) == not_certain_count(others, old @lines)
-      and hopeless_count(others, @lines) == hopeless_count(others, old @lines)
-  } by {
-    prove every key, amount in others {
-      ask_in(old @lines, key, other) == amount and ask_in(@lines, key, other) == amount
-    }
-
-    counts_stand(others, old @lines, @lines)
-  }
-
+  proof others_keep_their_counts(@proposals, old @lines, @lines)
   prove every key, amount in changes { ask_in(@lines, key, id) == amount }
   proof counts_are_of_keys(changes, @lines)
   prove hopeless_count(changes, @lines) == 0
@@ -136,17 +126,7 @@ internal fn Waitlist.remove(edit self, id: ProposalId) -> Changes<K> {
     }
   }
 
-  prove every other, others in @proposals {
-    not_certain_count(others, @lines) == not_certain_count(others, old @lines)
-      and hopeless_count(others, @lines) == hopeless_count(others, old @lines)
-  } by {
-    prove every key, amount in others {
-      ask_in(old @lines, key, other) == amount and ask_in(@lines, key, other) == amount
-    }
-
-    counts_stand(others, old @lines, @lines)
-  }
-
+  proof others_keep_their_counts(@proposals, old @lines, @lines)
   changes
 }
 
@@ -244,7 +224,7 @@ fn Waitlist.set_room(edit self, key: K, room: Room) -> List<ProposalId> {
 // proposals whose counts changed.
 fn recount(edit counts: KeyCounts, line: Line, before: Span, now: Span) -> List<ProposalId> {
   proved require every id, _ in line.asks {
-    counts.get(id) is some(count) and 0 <= count <= 1 << 32
+    counts.get(id) is some(count) and 0 <= count <= max_map_size
   }
 
   claim every id: ProposalId {
@@ -264,7 +244,7 @@ fn recount(edit counts: KeyCounts, line: Line, before: Span, now: Span) -> List<
 
 fn add_to_each(edit counts: KeyCounts, ids: [ProposalId], step: Int) {
   proved require ids.all_distinct(id => id) and -1 <= step <= 1
-  proved require every id in ids { counts.get(id) is some(count) and 0 <= count <= 1 << 32 }
+  proved require every id in ids { counts.get(id) is some(count) and 0 <= count <= max_map_size }
   claim never panics
   claim every id: ProposalId { counts.has(id) == (old counts).has(id) }
   claim every id, count in old counts {

@@ -55,6 +55,36 @@ proof fn counts_are_of_keys<K: Key + Copy + Owned>(changes: Changes<K>, lines: M
   }
 }
 
+// When a proposal joins or leaves the lines, the others' counts don't change.
+proof fn others_keep_their_counts<K: Key + Copy + Owned>(
+  others: Map<ProposalId, Changes<K>>,
+  before: Map<K, Line>,
+  lines: Map<K, Line>,
+) {
+  require every key: K {
+    every id, changes in others {
+      ask_in(before, key, id) == changes.get(key) and ask_in(lines, key, id) == changes.get(key)
+    }
+  }
+
+  require every key, line in lines { not before.has(key) or line.room == before[key].room }
+  claim every _, changes in others {
+    not_certain_count(changes, lines) == not_certain_count(changes, before)
+      and hopeless_count(changes, lines) == hopeless_count(changes, before)
+  }
+
+  prove every id, changes in others {
+    not_certain_count(changes, lines) == not_certain_count(changes, before)
+      and hopeless_count(changes, lines) == hopeless_count(changes, before)
+  } by {
+    prove every key, amount in changes {
+      ask_in(before, key, id) == amount and ask_in(lines, key, id) == amount
+    }
+
+    counts_stand(changes, before, lines)
+  }
+}
+
 proof fn counts_stand<K: Key + Copy + Owned>(
   changes: Changes<K>,
   before: Map<K, Line>,
