@@ -536,7 +536,8 @@ type Update<K: Key + Copy + Owned> =
   | new_limits(read K, Limits)
 
 // Changes the ledger, and then reconsiders the proposals that wait on the keys that were changed.
-fn Bag.apply(edit self, take update: Update<K>) -> List<Decision<K>> {
+// It's inline so that each caller's code, and its proof, only has its own kind of update.
+inline fn Bag.apply(edit self, take update: Update<K>) -> List<Decision<K>> {
   proved require @can_apply(update)
 
   // The keys are noted first, since the ledger forgets those that a proposal gives up.
