@@ -2,7 +2,7 @@
 // that don't depend on it. Each case here takes under a second if it doesn't, and minutes if it
 // does.
 import escrow { Bag, Limits, ProposalId }
-import ./support { accepted, time_limit, waiting }
+import ./support { accepted, check_time, waiting }
 
 const size = 200_000
 
@@ -46,7 +46,7 @@ fn uploads_wait_for_their_own_users(bytes: Int, is_edited: Bool) {
       panic("the second upload wasn't admitted")
     }
 
-    if Clock.monotonic() - started > time_limit { panic("the uploads took too long to settle") }
+    check_time(started, "settling the uploads")
   }
 }
 
@@ -66,7 +66,7 @@ fn work_passes_a_large_plan() {
       panic("the plan should wait")
     }
 
-    if Clock.monotonic() - started > time_limit { panic("the other work took too long to settle") }
+    check_time(started, "settling the other work")
   }
 
   if bag.cancel(holder) != [:admitted(plan)] { panic("the plan wasn't admitted") }
@@ -88,7 +88,7 @@ fn parts_only_pay_for_their_own_keys() {
       panic("the order wasn't admitted")
     }
 
-    if Clock.monotonic() - started > time_limit { panic("the parts took too long to confirm") }
+    check_time(started, "confirming the parts")
   }
 }
 
@@ -113,7 +113,7 @@ fn new_limits_only_pay_for_their_own_key() {
       panic("the larger quota didn't admit the upload")
     }
 
-    if Clock.monotonic() - started > time_limit { panic("the quotas took too long to change") }
+    check_time(started, "changing the quotas")
   }
 }
 
@@ -127,7 +127,7 @@ fn a_quota_creeps_up_on_a_large_plan() {
   started = Clock.monotonic()
   for max in size..2 * size {
     if not bag.set_limits(0, Limits { max }).is_empty() { panic("the plan should wait") }
-    if Clock.monotonic() - started > time_limit { panic("the quota took too long to grow") }
+    check_time(started, "growing the quota")
   }
 
   if bag.set_limits(0, Limits { max: 2 * size }) != [:admitted(plan)] {

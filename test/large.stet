@@ -1,15 +1,13 @@
 // Runs the sizes that README.md gives times for, which no generated test comes near.
-import escrow { Bag, Counts, Decision, Limits, ProposalId }
+import escrow { Bag, Counts, Limits }
+import ./support { accepted, admissions, waiting }
 
 // Everyone queues for one ticket, and each gives it up in turn.
 fn is_long_queue_served_in_order(size: Int) -> Bool {
-  var bag = Bag<Text>.new(), queue = List<ProposalId>()
+  var bag = Bag<Text>.new()
   bag.add_key("ticket", 1)
-  :accepted(first) = bag.propose([("ticket", -1)]) else return false
-  for _ in 0..size {
-    :undecided(id, _) = bag.propose([("ticket", -1)]) else return false
-    queue.push(id)
-  }
+  first = accepted(edit bag, [("ticket", -1)])
+  queue = List.filled_by(size, _ => waiting(edit bag, [("ticket", -1)]))
 
   var holder = first
   for next in queue {
@@ -22,12 +20,11 @@ fn is_long_queue_served_in_order(size: Int) -> Bool {
 
 // Each key passes its whole count to the next, one at a time, with all the proposals open at once.
 fn is_large_ring_conserved(keys: Int, count: Int) -> Bool {
-  var bag = Bag<Int>.new(), open = List<ProposalId>()
+  var bag = Bag<Int>.new()
   for key in 0..keys { bag.add_key(key, count) }
-  for at in 0..keys * count {
-    :accepted(id) = bag.propose([(at % keys, -1), ((at + 1) % keys, 1)]) else return false
-    open.push(id)
-  }
+  open = List.filled_by(keys * count, at => {
+    accepted(edit bag, [(at % keys, -1), ((at + 1) % keys, 1)])
+  })
 
   if bag.counts(0) != Counts { lowest: 0, count, highest: 2 * count } { return false }
   for id in open { _ = bag.confirm(id) }
@@ -40,12 +37,11 @@ fn is_large_ring_conserved(keys: Int, count: Int) -> Bool {
 
 // In this ring, each proposal is revised to half, and is confirmed a key at a time.
 fn is_edited_ring_conserved(keys: Int, count: Int) -> Bool {
-  var bag = Bag<Int>.new(), open = List<ProposalId>()
+  var bag = Bag<Int>.new()
   for key in 0..keys { bag.add_key(key, 2 * count) }
-  for at in 0..keys * count {
-    :accepted(id) = bag.propose([(at % keys, -2), ((at + 1) % keys, 2)]) else return false
-    open.push(id)
-  }
+  open = List.filled_by(keys * count, at => {
+    accepted(edit bag, [(at % keys, -2), ((at + 1) % keys, 2)])
+  })
 
   for at, id in open {
     (from, to) = (at % keys, (at + 1) % keys)
@@ -64,15 +60,12 @@ fn is_edited_ring_conserved(keys: Int, count: Int) -> Bool {
 
 // Everyone asks for a seat in a hall that may be full, and one change of limits decides them all.
 fn is_crowd_decided_by_new_limits(size: Int) -> Bool {
-  var bag = Bag<Text>.new(), crowd = List<ProposalId>()
+  var bag = Bag<Text>.new()
   bag.add_key("seats", 0, Limits { max: 1 })
-  :accepted(_) = bag.propose([("seats", 1)]) else return false
-  for _ in 0..size {
-    :undecided(id, _) = bag.propose([("seats", 1)]) else return false
-    crowd.push(id)
-  }
+  _ = accepted(edit bag, [("seats", 1)])
+  crowd = List.filled_by(size, _ => waiting(edit bag, [("seats", 1)]))
 
-  bag.set_limits("seats", Limits { max: size + 1 }) == crowd.map(id => Decision<Text>.admitted(id))
+  bag.set_limits("seats", Limits { max: size + 1 }) == admissions(crowd)
     and bag.counts("seats") == Counts { lowest: 0, count: 0, highest: size + 1 }
 }
 

@@ -1,7 +1,7 @@
 // A call shouldn't pay for a long queue on its key, unless it may decide those who are in it.
-import escrow { Bag, Counts, Decision, Limits, ProposalId }
+import escrow { Bag, Counts, Limits, ProposalId }
 import random
-import ./support { accepted, check_time, waiting }
+import ./support { accepted, admissions, check_time, refusals, waiting }
 
 const size = 100_000
 
@@ -12,9 +12,7 @@ fn a_sold_out_event_is_settled() {
   block = accepted(edit bag, [(seats, -size)])
   holders = List.filled_by(size, _ => waiting(edit bag, [(seats, -1)]))
   queue = List.filled_by(size, _ => waiting(edit bag, [(seats, -1)]))
-  if bag.cancel(block) != holders.map(id => Decision<Int>.admitted(id)) {
-    panic("the first half should be admitted")
-  }
+  if bag.cancel(block) != admissions(holders) { panic("the first half should be admitted") }
 
   started = Clock.monotonic()
   for at, id in holders {
@@ -98,10 +96,6 @@ fn small_steps_pass_a_queue(sign: Int, extra: Extra, edit rng: random.Rng) {
 
   // More of the steps used room than added any, so this leaves too little for anyone.
   if bag.confirm(block) != refusals(queue, stock) { panic("the queue should be refused") }
-}
-
-fn refusals(ids: [ProposalId], key: Int) -> List<Decision<Int>> {
-  ids.map(id => Decision<Int>.refused(id, [key]))
 }
 
 fn main() {

@@ -1,7 +1,7 @@
 // A call that changes one key shouldn't pay for the other keys that a waiting proposal names.
 import escrow { Bag, Decision, Limits, ProposalId }
 import random
-import ./support { accepted, check_time, waiting }
+import ./support { accepted, admissions, check_time, waiting }
 
 const size = 100_000
 
@@ -103,10 +103,6 @@ fn earlier_proposals_keep_a_plan_in_doubt(keys: [Int], edit rng: random.Rng) {
     if bag.cancel(first) != admissions([second]) { panic("just the second should be decided") }
     check_time(started, "passing the keys on")
   }
-}
-
-fn admissions(ids: [ProposalId]) -> List<Decision<Int>> {
-  ids.map(id => Decision<Int>.admitted(id))
 }
 
 fn main() {
