@@ -3,10 +3,10 @@
 import escrow { Answer, Bag, Counts, Decision, Limits, NotHeld, ProposalId, Revision, UnknownKey }
 import random
 
-// With few keys and narrow limits, proposals often compete.
-type Part = nuts | bolts | pins
+// The bag's keys. With few of them, and narrow limits, proposals often compete.
+type Item = nuts | bolts | pins
 
-table limits_of(part: Part) -> Limits {
+table limits_of(key: Item) -> Limits {
   :nuts  => Limits { min: 0, max: 6 }
   :bolts => Limits { min: 1, max: 4 }
   :pins  => Limits { min: -2, max: 5 }
@@ -14,49 +14,49 @@ table limits_of(part: Part) -> Limits {
 
 const first_count = 3
 
-// A count for each part, in the order of Part.all. It's 0 until the part is added. An i128 has
+// A count for each key, in the order of Item.all. It's 0 until the key is added. An i128 has
 // room for a count that's outside any limits.
 type State = List<i128>
 
 // Confirming some of a proposal adds the opposite amounts to its list, which an Int may not hold.
-data Proposal { id: ProposalId, amounts: List<(Part, i128)> }
+data Proposal { id: ProposalId, amounts: List<(Item, i128)> }
 
-fn widened(amounts: [(Part, Int)]) -> List<(Part, i128)> {
-  amounts.map(((part, amount)) => (part, i128(amount)))
+fn widened(amounts: [(Item, Int)]) -> List<(Item, i128)> {
+  amounts.map(((key, amount)) => (key, i128(amount)))
 }
 
 type Model {
-  limits: Map<Part, Limits> = Map(),
+  limits: Map<Item, Limits> = Map(),
   state: State = [0, 0, 0],
   open: List<Proposal> = [],
   waiting: List<Proposal> = [],
   issued: Int = 0,
 }
 
-fn applied(state: State, amounts: [(Part, i128)]) -> State {
+fn applied(state: State, amounts: [(Item, i128)]) -> State {
   var next = copy state
-  for (part, amount) in amounts { next[Int(part)] += amount }
+  for (key, amount) in amounts { next[Int(key)] += amount }
   next
 }
 
-// Returns the parts in the order that they're first named.
-fn parts_of(amounts: [(Part, i128)]) -> List<Part> {
-  var parts = List<Part>()
-  for (part, _) in amounts { parts.push_unique(part) }
-  parts
+// Returns the keys in the order that they're first named.
+fn keys_of(amounts: [(Item, i128)]) -> List<Item> {
+  var keys = List<Item>()
+  for (key, _) in amounts { keys.push_unique(key) }
+  keys
 }
 
-fn total(part: Part, amounts: [(Part, i128)]) -> i128 { applied([0, 0, 0], amounts)[Int(part)] }
+fn total(key: Item, amounts: [(Item, i128)]) -> i128 { applied([0, 0, 0], amounts)[Int(key)] }
 
-fn Model.remaining(self, id: ProposalId) -> List<(Part, i128)>? {
+fn Model.remaining(self, id: ProposalId) -> List<(Item, i128)>? {
   live = @open + @waiting
   proposal = try live.first_where(proposal => proposal.id == id)
-  totals = parts_of(proposal.amounts).map(part => (part, total(part, proposal.amounts)))
+  totals = keys_of(proposal.amounts).map(key => (key, total(key, proposal.amounts)))
   totals.filter(((_, left)) => left != 0)
 }
 
-fn Model.is_within_limits(self, state: State, part: Part) -> Bool {
-  @limits[part].min <= state[Int(part)] <= @limits[part].max
+fn Model.is_within_limits(self, state: State, key: Item) -> Bool {
+  @limits[key].min <= state[Int(key)] <= @limits[key].max
 }
 
 fn Model.outcomes(self) -> List<State> {
@@ -68,25 +68,25 @@ fn Model.outcomes(self) -> List<State> {
   states.into_list()
 }
 
-// Returns the parts that these amounts take out of limits after some outcome, and after every one.
-fn Model.overruns(self, outcomes: [State], amounts: [(Part, i128)]) -> (List<Part>, List<Part>) {
+// Returns the keys that these amounts take out of limits after some outcome, and after every one.
+fn Model.overruns(self, outcomes: [State], amounts: [(Item, i128)]) -> (List<Item>, List<Item>) {
   ends = outcomes.map(state => applied(state, amounts))
-  parts = parts_of(amounts)
-  sometimes = parts.filter(part => ends.any(end => not @is_within_limits(end, part)))
-  always = parts.filter(part => ends.all(end => not @is_within_limits(end, part)))
+  keys = keys_of(amounts)
+  sometimes = keys.filter(key => ends.any(end => not @is_within_limits(end, key)))
+  always = keys.filter(key => ends.all(end => not @is_within_limits(end, key)))
   (sometimes, always)
 }
 
-fn Model.deciders(self, outcomes: [State], amounts: [(Part, i128)]) -> List<ProposalId> {
-  (parts, _) = @overruns(outcomes, amounts)
+fn Model.deciders(self, outcomes: [State], amounts: [(Item, i128)]) -> List<ProposalId> {
+  (keys, _) = @overruns(outcomes, amounts)
   changing = @open.filter(proposal => {
-    parts.any(part => applied(@state, proposal.amounts)[Int(part)] != @state[Int(part)])
+    keys.any(key => applied(@state, proposal.amounts)[Int(key)] != @state[Int(key)])
   })
 
   changing.map(proposal => proposal.id).sorted_by(id => id.number)
 }
 
-fn Model.propose(edit self, amounts: [(Part, i128)]) -> Answer<Part> {
+fn Model.propose(edit self, amounts: [(Item, i128)]) -> Answer<Item> {
   outcomes = @outcomes()
   (sometimes, always) = @overruns(outcomes, amounts)
   if not always.is_empty() { return :impossible(always) }
@@ -102,14 +102,14 @@ fn Model.propose(edit self, amounts: [(Part, i128)]) -> Answer<Part> {
   :undecided(id, @deciders(outcomes, amounts))
 }
 
-fn Model.settle(edit self, proposal: Proposal, is_confirmed: Bool) -> List<Decision<Part>> {
+fn Model.settle(edit self, proposal: Proposal, is_confirmed: Bool) -> List<Decision<Item>> {
   if is_confirmed { @state = applied(@state, proposal.amounts) }
   @open.retain(other => other.id != proposal.id)
   @waiting.retain(other => other.id != proposal.id)
   @reconsider()
 }
 
-fn Model.revise(edit self, id: ProposalId, amounts: [(Part, i128)]) -> Revision<Part> {
+fn Model.revise(edit self, id: ProposalId, amounts: [(Item, i128)]) -> Revision<Item> {
   others = Model { ..self, open: @open.filter(proposal => proposal.id != id) }
   outcomes = others.outcomes()
   (sometimes, always) = others.overruns(outcomes, amounts)
@@ -127,25 +127,25 @@ fn Model.revise(edit self, id: ProposalId, amounts: [(Part, i128)]) -> Revision<
   :undecided(deciders)
 }
 
-fn Model.confirm_part(edit self, id: ProposalId, amounts: [(Part, i128)]) -> List<Decision<Part>> {
+fn Model.confirm_part(edit self, id: ProposalId, amounts: [(Item, i128)]) -> List<Decision<Item>> {
   @state = applied(@state, amounts)
   for edit proposal in @open {
     if proposal.id == id {
-      proposal.amounts += amounts.map(((part, amount)) => (part, -amount))
+      proposal.amounts += amounts.map(((key, amount)) => (key, -amount))
     }
   }
 
   @reconsider()
 }
 
-fn Model.reconsider(edit self) -> List<Decision<Part>> {
-  var decisions = List<Decision<Part>>()
+fn Model.reconsider(edit self) -> List<Decision<Item>> {
+  var decisions = List<Decision<Item>>()
   while @decide_oldest() is some(decision) { decisions.push(decision) }
   decisions
 }
 
 // Decides the oldest waiting proposal that can be decided. Each call starts again from the front.
-fn Model.decide_oldest(edit self) -> Decision<Part>? {
+fn Model.decide_oldest(edit self) -> Decision<Item>? {
   outcomes = @outcomes()
   for at in 0..@waiting.size {
     (sometimes, always) = @overruns(outcomes, @waiting[at].amounts)
@@ -164,20 +164,20 @@ type Amount = Int where -4 <= it <= 4
 type Quarters = Int where 0 <= it <= 4
 
 // Returns a share of what a proposal has left. Each total is listed in thirds, which fit an Int.
-fn Proposal.share(self, quarters: Quarters) -> List<(Part, Int)> {
-  var amounts = List<(Part, Int)>()
-  for part in parts_of(@amounts) {
-    share = total(part, @amounts) * quarters / 4
-    for piece in [share / 3, share / 3, share - share / 3 * 2] { amounts.push((part, Int(piece))) }
+fn Proposal.share(self, quarters: Quarters) -> List<(Item, Int)> {
+  var amounts = List<(Item, Int)>()
+  for key in keys_of(@amounts) {
+    share = total(key, @amounts) * quarters / 4
+    for piece in [share / 3, share / 3, share - share / 3 * 2] { amounts.push((key, Int(piece))) }
   }
 
   amounts
 }
 
 // A list that's made up is seldom held, so some are worked out from the proposal that they're for.
-type Request = listed(List<(Part, Int)>) | share(Quarters)
+type Request = listed(List<(Item, Int)>) | share(Quarters)
 
-fn Request.amounts_for(self, proposal: Proposal) -> List<(Part, Int)> {
+fn Request.amounts_for(self, proposal: Proposal) -> List<(Item, Int)> {
   match self {
     :listed(amounts) => amounts
     :share(quarters) => proposal.share(quarters)
@@ -186,27 +186,27 @@ fn Request.amounts_for(self, proposal: Proposal) -> List<(Part, Int)> {
 
 // A step's number picks one of the proposals that are open or waiting.
 type Step =
-  | propose(Part, Amount)
-  | propose_two(Part, Amount, Part, Amount)
-  | propose_many(List<(Part, Amount)>)
+  | propose(Item, Amount)
+  | propose_two(Item, Amount, Item, Amount)
+  | propose_many(List<(Item, Amount)>)
   | confirm(u8)
   | cancel(u8)
-  | confirm_part(u8, List<(Part, Amount)>)
+  | confirm_part(u8, List<(Item, Amount)>)
   | confirm_share(u8, Quarters)
-  | revise(u8, List<(Part, Amount)>)
+  | revise(u8, List<(Item, Amount)>)
   | revise_to_share(u8, Quarters)
-  | add_key(Part, Amount, Amount, Amount)  // Its min, its count and its max.
-  | set_limits(Part, Amount, Amount)       // How far its min and its max are from the first ones.
+  | add_key(Item, Amount, Amount, Amount)  // Its min, its count and its max.
+  | set_limits(Item, Amount, Amount)       // How far its min and its max are from the first ones.
 
 // Unlike a step, a call may have any Int in it.
 type Call =
-  | add_key(Part, Int, Limits)
-  | propose(List<(Part, Int)>)
+  | add_key(Item, Int, Limits)
+  | propose(List<(Item, Int)>)
   | confirm(u8)
   | cancel(u8)
   | confirm_part(u8, Request)
   | revise(u8, Request)
-  | set_limits(Part, Limits)
+  | set_limits(Item, Limits)
 
 fn Step.call(self) -> Call {
   match self {
@@ -219,74 +219,74 @@ fn Step.call(self) -> Call {
     :confirm_share(pick, quarters) => :confirm_part(pick, :share(quarters))
     :revise(pick, all) => :revise(pick, :listed(all.map(((a, m)) => (a, Int(m)))))
     :revise_to_share(pick, quarters) => :revise(pick, :share(quarters))
-    :add_key(part, low, count, high) => :add_key(part, count, Limits { min: low, max: high })
-    :set_limits(part, m, n) =>
-      :set_limits(part, Limits { min: limits_of(part).min + m, max: limits_of(part).max + n })
+    :add_key(key, low, count, high) => :add_key(key, count, Limits { min: low, max: high })
+    :set_limits(key, m, n) =>
+      :set_limits(key, Limits { min: limits_of(key).min + m, max: limits_of(key).max + n })
   }
 }
 
-fn narrow_keys(parts: [Part]) -> List<Call> {
-  parts.map(part => Call.add_key(part, first_count, limits_of(part)))
+fn narrow_keys(keys: [Item]) -> List<Call> {
+  keys.map(key => Call.add_key(key, first_count, limits_of(key)))
 }
 
-fn compare(first_parts: [Part], steps: [Step]) -> List<Decision<Part>> {
-  compare_calls(narrow_keys(first_parts) + steps.map(step => step.call()))
+fn compare(first_keys: [Item], steps: [Step]) -> List<Decision<Item>> {
+  compare_calls(narrow_keys(first_keys) + steps.map(step => step.call()))
 }
 
 // Makes each call of the bag and of the model, and returns all the decisions that were made.
-fn compare_calls(calls: [Call]) -> List<Decision<Part>> {
-  var bag = Bag<Part>.new(), model = Model {}, decisions = List<Decision<Part>>()
+fn compare_calls(calls: [Call]) -> List<Decision<Item>> {
+  var bag = Bag<Item>.new(), model = Model {}, decisions = List<Decision<Item>>()
   for call in calls { decisions.append(compare_call(edit bag, edit model, call)) }
   decisions
 }
 
-fn compare_call(edit bag: Bag<Part>, edit model: Model, call: Call) -> List<Decision<Part>> {
-  var decisions = List<Decision<Part>>()
+fn compare_call(edit bag: Bag<Item>, edit model: Model, call: Call) -> List<Decision<Item>> {
+  var decisions = List<Decision<Item>>()
   match call {
-    :add_key(part, count, limits) => add_key(edit bag, edit model, part, count, limits)
+    :add_key(key, count, limits) => add_key(edit bag, edit model, key, count, limits)
     :propose(amounts) => propose(edit bag, edit model, amounts)
     :confirm(pick) => decisions = settle(edit bag, edit model, pick, true)
     :cancel(pick) => decisions = settle(edit bag, edit model, pick, false)
     :confirm_part(pick, request) => decisions = confirm_part(edit bag, edit model, pick, request)
     :revise(pick, request) => decisions = revise(edit bag, edit model, pick, request)
-    :set_limits(part, limits) => decisions = set_limits(edit bag, edit model, part, limits)
+    :set_limits(key, limits) => decisions = set_limits(edit bag, edit model, key, limits)
   }
 
   expect_same_state(bag, model)
   decisions
 }
 
-fn add_key(edit bag: Bag<Part>, edit model: Model, part: Part, count: Int, limits: Limits) {
-  if model.limits.has(part) {
-    expect bag.add_key(part, count, limits) fails :already_added
+fn add_key(edit bag: Bag<Item>, edit model: Model, key: Item, count: Int, limits: Limits) {
+  if model.limits.has(key) {
+    expect bag.add_key(key, count, limits) fails :already_added
   } else if count < limits.min or count > limits.max {
-    expect bag.add_key(part, count, limits) fails :outside_limits
+    expect bag.add_key(key, count, limits) fails :outside_limits
   } else {
-    expect bag.add_key(part, count, limits) succeeds
-    model.limits[part] = limits
-    model.state[Int(part)] = count
+    expect bag.add_key(key, count, limits) succeeds
+    model.limits[key] = limits
+    model.state[Int(key)] = count
   }
 }
 
 fn set_limits(
-  edit bag: Bag<Part>,
+  edit bag: Bag<Item>,
   edit model: Model,
-  part: Part,
+  key: Item,
   limits: Limits,
-) -> List<Decision<Part>> {
+) -> List<Decision<Item>> {
   var changed = copy model
-  changed.limits[part] = limits
-  if not model.limits.has(part) {
-    expect bag.set_limits(part, limits) fails :unknown_key
-  } else if not changed.is_within_limits(model.state, part) {
-    expect bag.set_limits(part, limits) fails :count_outside
-  } else if model.outcomes().any(state => not changed.is_within_limits(state, part)) {
-    changing = model.open.filter(proposal => total(part, proposal.amounts) != 0)
-    expect bag.set_limits(part, limits) fails :not_now(open)
+  changed.limits[key] = limits
+  if not model.limits.has(key) {
+    expect bag.set_limits(key, limits) fails :unknown_key
+  } else if not changed.is_within_limits(model.state, key) {
+    expect bag.set_limits(key, limits) fails :count_outside
+  } else if model.outcomes().any(state => not changed.is_within_limits(state, key)) {
+    changing = model.open.filter(proposal => total(key, proposal.amounts) != 0)
+    expect bag.set_limits(key, limits) fails :not_now(open)
       and open == changing.map(proposal => proposal.id).sorted_by(id => id.number)
   } else {
     model = changed
-    decisions = bag.set_limits(part, limits)
+    decisions = bag.set_limits(key, limits)
     expect decisions == model.reconsider()
     return decisions
   }
@@ -294,8 +294,8 @@ fn set_limits(
   []
 }
 
-fn Model.first_unknown(self, amounts: [(Part, Int)]) -> Int? {
-  amounts.find_where(((part, _)) => not @limits.has(part))
+fn Model.first_unknown(self, amounts: [(Item, Int)]) -> Int? {
+  amounts.find_where(((key, _)) => not @limits.has(key))
 }
 
 fn Model.pick(self, pick: u8) -> Proposal? {
@@ -303,7 +303,7 @@ fn Model.pick(self, pick: u8) -> Proposal? {
   if live.is_empty() { none } else { live[Int(pick) % live.size] }
 }
 
-fn propose(edit bag: Bag<Part>, edit model: Model, amounts: [(Part, Int)]) {
+fn propose(edit bag: Bag<Item>, edit model: Model, amounts: [(Item, Int)]) {
   if model.first_unknown(amounts) is some(first) {
     expect bag.propose(amounts) fails UnknownKey { position } and position == first
   } else {
@@ -312,11 +312,11 @@ fn propose(edit bag: Bag<Part>, edit model: Model, amounts: [(Part, Int)]) {
 }
 
 fn settle(
-  edit bag: Bag<Part>,
+  edit bag: Bag<Item>,
   edit model: Model,
   pick: u8,
   is_confirmed: Bool,
-) -> List<Decision<Part>> {
+) -> List<Decision<Item>> {
   proposal = model.pick(pick) else return []
   if is_confirmed and model.waiting.has(proposal) {
     expect bag.confirm(proposal.id) fails :still_waiting
@@ -333,15 +333,15 @@ fn settle(
 }
 
 fn confirm_part(
-  edit bag: Bag<Part>,
+  edit bag: Bag<Item>,
   edit model: Model,
   pick: u8,
   request: Request,
-) -> List<Decision<Part>> {
+) -> List<Decision<Item>> {
   proposal = model.pick(pick) else return []
   amounts = request.amounts_for(proposal)
-  first_not_held = amounts.find_where(((part, _)) => {
-    (asked, left) = (total(part, widened(amounts)), total(part, proposal.amounts))
+  first_not_held = amounts.find_where(((key, _)) => {
+    (asked, left) = (total(key, widened(amounts)), total(key, proposal.amounts))
     not (0 <= asked <= left or left <= asked <= 0)
   })
 
@@ -362,11 +362,11 @@ fn confirm_part(
 }
 
 fn revise(
-  edit bag: Bag<Part>,
+  edit bag: Bag<Item>,
   edit model: Model,
   pick: u8,
   request: Request,
-) -> List<Decision<Part>> {
+) -> List<Decision<Item>> {
   proposal = model.pick(pick) else return []
   amounts = request.amounts_for(proposal)
   if model.first_unknown(amounts) is some(first) {
@@ -381,20 +381,20 @@ fn revise(
   if answer is :accepted(decisions) { decisions } else { [] }
 }
 
-fn expect_same_state(bag: Bag<Part>, model: Model) {
+fn expect_same_state(bag: Bag<Item>, model: Model) {
   outcomes = model.outcomes()
-  for part in Part.all {
-    expect bag.limits(part) == model.limits.get(part)
-    if not model.limits.has(part) {
-      expect bag.counts(part) is none
+  for key in Item.all {
+    expect bag.limits(key) == model.limits.get(key)
+    if not model.limits.has(key) {
+      expect bag.counts(key) is none
       continue
     }
 
-    expect outcomes.all(state => model.is_within_limits(state, part))
-    reachable = outcomes.map(state => state[Int(part)]).sorted()
+    expect outcomes.all(state => model.is_within_limits(state, key))
+    reachable = outcomes.map(state => state[Int(key)]).sorted()
     (lowest, highest) = (Int(reachable[0]), Int(reachable[reachable.size - 1]))
-    count = Int(model.state[Int(part)])
-    expect bag.counts(part) == Counts { lowest, count, highest }
+    count = Int(model.state[Int(key)])
+    expect bag.counts(key) == Counts { lowest, count, highest }
   }
 
   for number in 0..=model.issued + 1 {
@@ -407,21 +407,21 @@ fn expect_same_state(bag: Bag<Part>, model: Model) {
   }
 }
 
-test "the bag agrees with the model" (steps: List<Step>) { _ = compare(Part.all, steps) }
+test "the bag agrees with the model" (steps: List<Step>) { _ = compare(Item.all, steps) }
 
 test "the bag agrees with the model when keys are added along the way" (
-  first_parts: List<Part>,
+  first_keys: List<Item>,
   steps: List<Step>,
 ) {
-  _ = compare(first_parts, steps)
+  _ = compare(first_keys, steps)
 }
 
 // Generated lists are often too short to build up a queue.
 test "the bag agrees with the model over long runs, with many admitted and many refused" {
-  var decisions = List<Decision<Part>>()
+  var decisions = List<Decision<Item>>()
   for seed in 0..20 {
     var rng = random.new(seed)
-    decisions.append(compare(Part.all, List.filled_by(200, _ => random_step(edit rng))))
+    decisions.append(compare(Item.all, List.filled_by(200, _ => random_step(edit rng))))
   }
 
   expect decisions.count(decision => decision is :admitted(_)) >= 100
@@ -436,14 +436,14 @@ test "the bag agrees with the model when a key is added to a busy bag" {
     steps.insert(20, :add_key(:bolts, -1, 0, 4))
     steps.insert(40, :add_key(:pins, -4, -2, -1))
     late_refusals += compare([:nuts], steps)
-      .count(decision => decision is :refused(_, parts) and not parts.has(:nuts))
+      .count(decision => decision is :refused(_, keys) and not keys.has(:nuts))
   }
 
   expect late_refusals >= 20
 }
 
 fn random_step(edit rng: random.Rng) -> Step {
-  (a, b) = (Part.all[rng.below(3)], Part.all[rng.below(3)])
+  (a, b) = (Item.all[rng.below(3)], Item.all[rng.below(3)])
   (m, n) = (Amount(rng.below(7) - 3), Amount(rng.below(7) - 3))
   match rng.below(8) {
     0..=2 => :propose(a, m)
@@ -473,7 +473,7 @@ test "the bag agrees with the model for any amounts and limits" (first: FewCalls
 }
 
 test "the bag agrees with the model when amounts at the ends of an Int wait, and are decided" {
-  var decisions = List<Decision<Part>>()
+  var decisions = List<Decision<Item>>()
   for seed in 0..40 {
     var rng = random.new(seed)
     decisions.append(compare_calls(wide_keys() + List.filled_by(150, _ => wide_call(edit rng))))
@@ -483,12 +483,12 @@ test "the bag agrees with the model when amounts at the ends of an Int wait, and
   expect decisions.count(decision => decision is :refused(_, _)) >= 100
 }
 
-// A part that's listed twice may have a total that no Int holds.
+// A key that's listed twice may have a total that no Int holds.
 fn wide_call(edit rng: random.Rng) -> Call {
   ends = [least, least + 1, least / 2, most / 2, most - 1, most]
   match rng.below(8) {
     0..=4 =>
-      :propose(List.filled_by(1 + rng.below(2), _ => (Part.all[rng.below(3)], ends[rng.below(6)])))
+      :propose(List.filled_by(1 + rng.below(2), _ => (Item.all[rng.below(3)], ends[rng.below(6)])))
     5..=6 => :confirm(u8(rng.below(256)))
     else => :cancel(u8(rng.below(256)))
   }
@@ -496,12 +496,12 @@ fn wide_call(edit rng: random.Rng) -> Call {
 
 // Makes long runs of calls, with small amounts and with wide ones, and edits some proposal after
 // each call. Returns the decisions that the edits made.
-fn decisions_of_edits(edit_of: fn(Int, u8, Request) -> Call) -> List<Decision<Part>> {
-  var decisions = List<Decision<Part>>()
+fn decisions_of_edits(edit_of: fn(Int, u8, Request) -> Call) -> List<Decision<Item>> {
+  var decisions = List<Decision<Item>>()
   for seed in 0..40 {
-    var rng = random.new(seed), bag = Bag<Part>.new(), model = Model {}
+    var rng = random.new(seed), bag = Bag<Item>.new(), model = Model {}
     is_wide = seed % 2 == 0
-    keys = if is_wide { wide_keys() } else { narrow_keys(Part.all) }
+    keys = if is_wide { wide_keys() } else { narrow_keys(Item.all) }
     for call in keys { _ = compare_call(edit bag, edit model, call) }
     for turn in 0..80 {
       _ = compare_call(edit bag, edit model, random_call(edit rng, is_wide))
@@ -539,10 +539,10 @@ test "the bag agrees with the model over long runs of revisions, with and withou
   expect decisions.count(decision => decision is :refused(_, _)) >= 20
 }
 
-// Most of these are close to the counts that the part could reach, or at the ends of an Int.
-fn random_limits(edit rng: random.Rng, bag: Bag<Part>, is_wide: Bool) -> Call {
-  part = Part.all[rng.below(3)]
-  counts = bag.counts(part) else panic("the part was added")
+// Most of these are close to the counts that the key could reach, or at the ends of an Int.
+fn random_limits(edit rng: random.Rng, bag: Bag<Item>, is_wide: Bool) -> Call {
+  key = Item.all[rng.below(3)]
+  counts = bag.counts(key) else panic("the key was added")
   (min, max) = if is_wide {
     (
       [least, least / 2, counts.lowest][rng.below(3)],
@@ -552,15 +552,15 @@ fn random_limits(edit rng: random.Rng, bag: Bag<Part>, is_wide: Bool) -> Call {
     (counts.lowest + 1 - rng.below(4), counts.highest - 1 + rng.below(4))
   }
 
-  :set_limits(part, Limits { min, max })
+  :set_limits(key, Limits { min, max })
 }
 
 test "the bag agrees with the model over long runs in which new limits admit and refuse many" {
   is_wide = each(false, true)
-  var decisions = List<Decision<Part>>()
+  var decisions = List<Decision<Item>>()
   for seed in 0..100 {
-    var rng = random.new(seed), bag = Bag<Part>.new(), model = Model {}
-    keys = if is_wide { wide_keys() } else { narrow_keys(Part.all) }
+    var rng = random.new(seed), bag = Bag<Item>.new(), model = Model {}
+    keys = if is_wide { wide_keys() } else { narrow_keys(Item.all) }
     for call in keys { _ = compare_call(edit bag, edit model, call) }
     for turn in 1..=60 {
       (pick, share) = (u8(rng.below(256)), Request.share(Quarters(rng.below(5))))
@@ -568,7 +568,7 @@ test "the bag agrees with the model over long runs in which new limits admit and
         0 => :revise(pick, share)
         1 => :confirm_part(pick, share)
         // The widest amounts seldom fit beside another, whatever the limits are.
-        2..=4 if is_wide => :propose([(Part.all[rng.below(3)], [least, most][rng.below(2)] / 4)])
+        2..=4 if is_wide => :propose([(Item.all[rng.below(3)], [least, most][rng.below(2)] / 4)])
         else => random_call(edit rng, is_wide)
       }
 
