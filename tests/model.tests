@@ -235,59 +235,56 @@ fn compare(first_keys: [Item], steps: [Step]) -> List<Decision<Item>> {
 
 // Makes each call of the bag and of the model, and returns all the decisions that were made.
 fn compare_calls(calls: [Call]) -> List<Decision<Item>> {
-  var bag = Bag<Item>.new(), model = Model {}, decisions = List<Decision<Item>>()
-  for call in calls { decisions.append(compare_call(edit bag, edit model, call)) }
-  decisions
+  var trial = Trial {}
+  calls.flat_map(call => trial.make(call))
 }
 
-fn compare_call(edit bag: Bag<Item>, edit model: Model, call: Call) -> List<Decision<Item>> {
+// A bag and a model that are given the same calls, and have to agree after each.
+type Trial { bag: Bag<Item> = Bag.new(), model: Model = Model {} }
+
+fn Trial.make(edit self, call: Call) -> List<Decision<Item>> {
   var decisions = List<Decision<Item>>()
   match call {
-    :add_key(key, count, limits) => add_key(edit bag, edit model, key, count, limits)
-    :propose(amounts) => propose(edit bag, edit model, amounts)
-    :confirm(pick) => decisions = settle(edit bag, edit model, pick, true)
-    :cancel(pick) => decisions = settle(edit bag, edit model, pick, false)
-    :confirm_part(pick, request) => decisions = confirm_part(edit bag, edit model, pick, request)
-    :revise(pick, request) => decisions = revise(edit bag, edit model, pick, request)
-    :set_limits(key, limits) => decisions = set_limits(edit bag, edit model, key, limits)
+    :add_key(key, count, limits) => @add_key(key, count, limits)
+    :propose(amounts) => @propose(amounts)
+    :confirm(pick) => decisions = @settle(pick, true)
+    :cancel(pick) => decisions = @settle(pick, false)
+    :confirm_part(pick, request) => decisions = @confirm_part(pick, request)
+    :revise(pick, request) => decisions = @revise(pick, request)
+    :set_limits(key, limits) => decisions = @set_limits(key, limits)
   }
 
-  expect_same_state(bag, model)
+  @expect_same_state()
   decisions
 }
 
-fn add_key(edit bag: Bag<Item>, edit model: Model, key: Item, count: Int, limits: Limits) {
-  if model.limits.has(key) {
-    expect bag.add_key(key, count, limits) fails :already_added
+fn Trial.add_key(edit self, key: Item, count: Int, limits: Limits) {
+  if @model.limits.has(key) {
+    expect @bag.add_key(key, count, limits) fails :already_added
   } else if count < limits.min or count > limits.max {
-    expect bag.add_key(key, count, limits) fails :outside_limits
+    expect @bag.add_key(key, count, limits) fails :outside_limits
   } else {
-    expect bag.add_key(key, count, limits) succeeds
-    model.limits[key] = limits
-    model.state[Int(key)] = count
+    expect @bag.add_key(key, count, limits) succeeds
+    @model.limits[key] = limits
+    @model.state[Int(key)] = count
   }
 }
 
-fn set_limits(
-  edit bag: Bag<Item>,
-  edit model: Model,
-  key: Item,
-  limits: Limits,
-) -> List<Decision<Item>> {
-  var changed = copy model
+fn Trial.set_limits(edit self, key: Item, limits: Limits) -> List<Decision<Item>> {
+  var changed = copy @model
   changed.limits[key] = limits
-  if not model.limits.has(key) {
-    expect bag.set_limits(key, limits) fails :unknown_key
-  } else if not changed.is_within_limits(model.state, key) {
-    expect bag.set_limits(key, limits) fails :count_outside
-  } else if model.outcomes().any(state => not changed.is_within_limits(state, key)) {
-    changing = model.open.filter(proposal => total(key, proposal.amounts) != 0)
-    expect bag.set_limits(key, limits) fails :not_now(open)
+  if not @model.limits.has(key) {
+    expect @bag.set_limits(key, limits) fails :unknown_key
+  } else if not changed.is_within_limits(@model.state, key) {
+    expect @bag.set_limits(key, limits) fails :count_outside
+  } else if @model.outcomes().any(state => not changed.is_within_limits(state, key)) {
+    changing = @model.open.filter(proposal => total(key, proposal.amounts) != 0)
+    expect @bag.set_limits(key, limits) fails :not_now(open)
       and open == changing.map(proposal => proposal.id).sorted_by(id => id.number)
   } else {
-    model = changed
-    decisions = bag.set_limits(key, limits)
-    expect decisions == model.reconsider()
+    @model = changed
+    decisions = @bag.set_limits(key, limits)
+    expect decisions == @model.reconsider()
     return decisions
   }
 
@@ -303,108 +300,100 @@ fn Model.pick(self, pick: u8) -> Proposal? {
   if live.is_empty() { none } else { live[Int(pick) % live.size] }
 }
 
-fn propose(edit bag: Bag<Item>, edit model: Model, amounts: [(Item, Int)]) {
-  if model.first_unknown(amounts) is some(first) {
-    expect bag.propose(amounts) fails UnknownKey { position } and position == first
+fn Trial.propose(edit self, amounts: [(Item, Int)]) {
+  if @model.first_unknown(amounts) is some(first) {
+    expect @bag.propose(amounts) fails UnknownKey { position } and position == first
   } else {
-    expect bag.propose(amounts) == model.propose(widened(amounts))
+    expect @bag.propose(amounts) == @model.propose(widened(amounts))
   }
 }
 
-fn settle(
-  edit bag: Bag<Item>,
-  edit model: Model,
-  pick: u8,
-  is_confirmed: Bool,
-) -> List<Decision<Item>> {
-  proposal = model.pick(pick) else return []
-  if is_confirmed and model.waiting.has(proposal) {
-    expect bag.confirm(proposal.id) fails :still_waiting
+fn Trial.settle(edit self, pick: u8, is_confirmed: Bool) -> List<Decision<Item>> {
+  proposal = @model.pick(pick) else return []
+  if is_confirmed and @model.waiting.has(proposal) {
+    expect @bag.confirm(proposal.id) fails :still_waiting
     return []
   }
 
-  decisions = if is_confirmed { bag.confirm(proposal.id) } else { bag.cancel(proposal.id) }
-  expect decisions == model.settle(proposal, is_confirmed)
-  expect bag.confirm(proposal.id) fails :unknown_proposal
-  expect bag.cancel(proposal.id) fails :unknown_proposal
-  expect bag.confirm_part(proposal.id, []) fails :unknown_proposal
-  expect bag.revise(proposal.id, []) fails :unknown_proposal
+  decisions = if is_confirmed { @bag.confirm(proposal.id) } else { @bag.cancel(proposal.id) }
+  expect decisions == @model.settle(proposal, is_confirmed)
+  expect @bag.confirm(proposal.id) fails :unknown_proposal
+  expect @bag.cancel(proposal.id) fails :unknown_proposal
+  expect @bag.confirm_part(proposal.id, []) fails :unknown_proposal
+  expect @bag.revise(proposal.id, []) fails :unknown_proposal
   decisions
 }
 
-fn confirm_part(
-  edit bag: Bag<Item>,
-  edit model: Model,
-  pick: u8,
-  request: Request,
-) -> List<Decision<Item>> {
-  proposal = model.pick(pick) else return []
+fn Trial.confirm_part(edit self, pick: u8, request: Request) -> List<Decision<Item>> {
+  proposal = @model.pick(pick) else return []
   amounts = request.amounts_for(proposal)
   first_not_held = amounts.find_where(((key, _)) => {
     (asked, left) = (total(key, widened(amounts)), total(key, proposal.amounts))
     not (0 <= asked <= left or left <= asked <= 0)
   })
 
-  if model.waiting.has(proposal) {
-    expect bag.confirm_part(proposal.id, amounts) fails :still_waiting
-  } else if model.first_unknown(amounts) is some(first) {
-    expect bag.confirm_part(proposal.id, amounts) fails UnknownKey { position }
+  if @model.waiting.has(proposal) {
+    expect @bag.confirm_part(proposal.id, amounts) fails :still_waiting
+  } else if @model.first_unknown(amounts) is some(first) {
+    expect @bag.confirm_part(proposal.id, amounts) fails UnknownKey { position }
       and position == first
   } else if first_not_held is some(first) {
-    expect bag.confirm_part(proposal.id, amounts) fails NotHeld { position } and position == first
+    expect @bag.confirm_part(proposal.id, amounts) fails NotHeld { position } and position == first
   } else {
-    decisions = bag.confirm_part(proposal.id, amounts)
-    expect decisions == model.confirm_part(proposal.id, widened(amounts))
+    decisions = @bag.confirm_part(proposal.id, amounts)
+    expect decisions == @model.confirm_part(proposal.id, widened(amounts))
     return decisions
   }
 
   []
 }
 
-fn revise(
-  edit bag: Bag<Item>,
-  edit model: Model,
-  pick: u8,
-  request: Request,
-) -> List<Decision<Item>> {
-  proposal = model.pick(pick) else return []
+fn Trial.revise(edit self, pick: u8, request: Request) -> List<Decision<Item>> {
+  proposal = @model.pick(pick) else return []
   amounts = request.amounts_for(proposal)
-  if model.first_unknown(amounts) is some(first) {
-    expect bag.revise(proposal.id, amounts) fails UnknownKey { position } and position == first
+  if @model.first_unknown(amounts) is some(first) {
+    expect @bag.revise(proposal.id, amounts) fails UnknownKey { position } and position == first
     return []
   }
 
-  is_less = request is :share(_) and model.open.has(proposal)
-  answer = bag.revise(proposal.id, amounts)
-  expect answer == model.revise(proposal.id, widened(amounts))
+  is_less = request is :share(_) and @model.open.has(proposal)
+  answer = @bag.revise(proposal.id, amounts)
+  expect answer == @model.revise(proposal.id, widened(amounts))
   expect not is_less or answer is :accepted(_)
   if answer is :accepted(decisions) { decisions } else { [] }
 }
 
-fn expect_same_state(bag: Bag<Item>, model: Model) {
-  outcomes = model.outcomes()
+fn Trial.expect_same_state(self) {
+  outcomes = @model.outcomes()
   for key in Item.all {
-    expect bag.limits(key) == model.limits.get(key)
-    if not model.limits.has(key) {
-      expect bag.counts(key) is none
+    expect @bag.limits(key) == @model.limits.get(key)
+    if not @model.limits.has(key) {
+      expect @bag.counts(key) is none
       continue
     }
 
-    expect outcomes.all(state => model.is_within_limits(state, key))
+    expect outcomes.all(state => @model.is_within_limits(state, key))
     reachable = outcomes.map(state => state[Int(key)]).sorted()
     (lowest, highest) = (Int(reachable[0]), Int(reachable[reachable.size - 1]))
-    count = Int(model.state[Int(key)])
-    expect bag.counts(key) == Counts { lowest, count, highest }
+    count = Int(@model.state[Int(key)])
+    expect @bag.counts(key) == Counts { lowest, count, highest }
   }
 
-  for number in 0..=model.issued + 1 {
+  for number in 0..=@model.issued + 1 {
     id = ProposalId { number }
-    waiting = model.waiting.first_where(proposal => proposal.id == id)
-    expect bag.is_open(id) == model.open.any(proposal => proposal.id == id)
-    expect bag.is_waiting(id) == (waiting is not none)
-    expect bag.remaining(id) == model.remaining(id)
-    expect bag.waiting_on(id) == waiting.map(proposal => model.deciders(outcomes, proposal.amounts))
+    waiting = @model.waiting.first_where(proposal => proposal.id == id)
+    expect @bag.is_open(id) == @model.open.any(proposal => proposal.id == id)
+    expect @bag.is_waiting(id) == (waiting is not none)
+    expect @bag.remaining(id) == @model.remaining(id)
+    expect @bag.waiting_on(id)
+      == waiting.map(proposal => @model.deciders(outcomes, proposal.amounts))
   }
+}
+
+// A run that decides few waiting proposals would agree with the model too easily.
+fn expect_admitted_and_refused(decisions: [Decision<Item>], at_least: Int) {
+  expect decisions.count(decision => decision is :admitted(_)) >= at_least
+  expect decisions.count(decision => decision is :refused(_, _)) >= at_least
 }
 
 test "the bag agrees with the model" (steps: List<Step>) { _ = compare(Item.all, steps) }
@@ -424,8 +413,7 @@ test "the bag agrees with the model over long runs, with many admitted and many 
     decisions.append(compare(Item.all, List.filled_by(200, _ => random_step(edit rng))))
   }
 
-  expect decisions.count(decision => decision is :admitted(_)) >= 100
-  expect decisions.count(decision => decision is :refused(_, _)) >= 100
+  expect_admitted_and_refused(decisions, at_least: 100)
 }
 
 test "the bag agrees with the model when a key is added to a busy bag" {
@@ -479,8 +467,7 @@ test "the bag agrees with the model when amounts at the ends of an Int wait, and
     decisions.append(compare_calls(wide_keys() + List.filled_by(150, _ => wide_call(edit rng))))
   }
 
-  expect decisions.count(decision => decision is :admitted(_)) >= 100
-  expect decisions.count(decision => decision is :refused(_, _)) >= 100
+  expect_admitted_and_refused(decisions, at_least: 100)
 }
 
 // A key that's listed twice may have a total that no Int holds.
@@ -494,26 +481,34 @@ fn wide_call(edit rng: random.Rng) -> Call {
   }
 }
 
+// Adds every key, and then takes some turns. Returns the decisions that those return.
+fn long_run(
+  seed: Int,
+  is_wide: Bool,
+  turns: Int,
+  take_turn: fn(edit Trial, edit random.Rng, Int) -> List<Decision<Item>>,
+) -> List<Decision<Item>> {
+  var rng = random.new(seed), trial = Trial {}, decisions = List<Decision<Item>>()
+  for call in if is_wide { wide_keys() } else { narrow_keys(Item.all) } { _ = trial.make(call) }
+  for turn in 0..turns { decisions.append(take_turn(edit trial, edit rng, turn)) }
+  decisions
+}
+
 // Makes long runs of calls, with small amounts and with wide ones, and edits some proposal after
 // each call. Returns the decisions that the edits made.
 fn decisions_of_edits(edit_of: fn(Int, u8, Request) -> Call) -> List<Decision<Item>> {
   var decisions = List<Decision<Item>>()
   for seed in 0..40 {
-    var rng = random.new(seed), bag = Bag<Item>.new(), model = Model {}
     is_wide = seed % 2 == 0
-    keys = if is_wide { wide_keys() } else { narrow_keys(Item.all) }
-    for call in keys { _ = compare_call(edit bag, edit model, call) }
-    for turn in 0..80 {
-      _ = compare_call(edit bag, edit model, random_call(edit rng, is_wide))
+    decisions += long_run(seed, is_wide, turns: 80, (edit trial, edit rng, turn) => {
+      _ = trial.make(random_call(edit rng, is_wide))
       request: Request = match random_call(edit rng, is_wide) {
         :propose(amounts) => :listed(amounts)
         else => :share(Quarters(rng.below(5)))
       }
 
-      decisions.append(
-        compare_call(edit bag, edit model, edit_of(turn, u8(rng.below(256)), request))
-      )
-    }
+      trial.make(edit_of(turn, u8(rng.below(256)), request))
+    })
   }
 
   decisions
@@ -525,8 +520,7 @@ fn random_call(edit rng: random.Rng, is_wide: Bool) -> Call {
 
 test "the bag agrees with the model over long runs in which parts admit and refuse many" {
   decisions = decisions_of_edits((_, pick, request) => :confirm_part(pick, request))
-  expect decisions.count(decision => decision is :admitted(_)) >= 20
-  expect decisions.count(decision => decision is :refused(_, _)) >= 20
+  expect_admitted_and_refused(decisions, at_least: 20)
 }
 
 test "the bag agrees with the model over long runs of revisions, with and without parts" {
@@ -535,8 +529,7 @@ test "the bag agrees with the model over long runs of revisions, with and withou
     if has_parts and turn % 2 == 0 { :confirm_part(pick, request) } else { :revise(pick, request) }
   })
 
-  expect decisions.count(decision => decision is :admitted(_)) >= 20
-  expect decisions.count(decision => decision is :refused(_, _)) >= 20
+  expect_admitted_and_refused(decisions, at_least: 20)
 }
 
 // Most of these are close to the counts that the key could reach, or at the ends of an Int.
@@ -559,10 +552,7 @@ test "the bag agrees with the model over long runs in which new limits admit and
   is_wide = each(false, true)
   var decisions = List<Decision<Item>>()
   for seed in 0..100 {
-    var rng = random.new(seed), bag = Bag<Item>.new(), model = Model {}
-    keys = if is_wide { wide_keys() } else { narrow_keys(Item.all) }
-    for call in keys { _ = compare_call(edit bag, edit model, call) }
-    for turn in 1..=60 {
+    decisions += long_run(seed, is_wide, turns: 60, (edit trial, edit rng, turn) => {
       (pick, share) = (u8(rng.below(256)), Request.share(Quarters(rng.below(5))))
       call: Call = match rng.below(8) {
         0 => :revise(pick, share)
@@ -572,12 +562,11 @@ test "the bag agrees with the model over long runs in which new limits admit and
         else => random_call(edit rng, is_wide)
       }
 
-      _ = compare_call(edit bag, edit model, call)
-      if turn % 3 != 0 { continue }  // This lets a queue build up.
-      decisions.append(compare_call(edit bag, edit model, random_limits(edit rng, bag, is_wide)))
-    }
+      _ = trial.make(call)
+      if turn % 3 != 2 { return [] }  // This lets a queue build up.
+      trial.make(random_limits(edit rng, trial.bag, is_wide))
+    })
   }
 
-  expect decisions.count(decision => decision is :admitted(_)) >= 20
-  expect decisions.count(decision => decision is :refused(_, _)) >= 20
+  expect_admitted_and_refused(decisions, at_least: 20)
 }
