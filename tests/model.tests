@@ -49,10 +49,19 @@ fn keys_of(amounts: [(Item, i128)]) -> List<Item> {
 fn total(key: Item, amounts: [(Item, i128)]) -> i128 { applied([0, 0, 0], amounts)[Int(key)] }
 
 fn Model.remaining(self, id: ProposalId) -> List<(Item, i128)>? {
-  live = @open + @waiting
-  proposal = try live.first_where(proposal => proposal.id == id)
+  proposal = @open.first_where(other => other.id == id)
+    else try @waiting.first_where(other => other.id == id)
   totals = keys_of(proposal.amounts).map(key => (key, total(key, proposal.amounts)))
   totals.filter(((_, left)) => left != 0)
+}
+
+fn Model.first_unknown(self, amounts: [(Item, Int)]) -> Int? {
+  amounts.find_where(((key, _)) => not @limits.has(key))
+}
+
+fn Model.pick(self, pick: u8) -> Proposal? {
+  live = @open + @waiting
+  if live.is_empty() { none } else { live[Int(pick) % live.size] }
 }
 
 fn Model.is_within_limits(self, state: State, key: Item) -> Bool {
@@ -184,78 +193,73 @@ fn Request.amounts_for(self, proposal: Proposal) -> List<(Item, Int)> {
   }
 }
 
-// A step's number picks one of the proposals that are open or waiting.
-type Step =
-  | propose(Item, Amount)
-  | propose_two(Item, Amount, Item, Amount)
-  | propose_many(List<(Item, Amount)>)
+// N is the type of a call's amounts, counts and limits. A u8 picks one of the proposals that are
+// open or waiting. Short proposals and shares have their own cases so that they're drawn often.
+type Call<N> =
+  | propose_one(Item, N)
+  | propose_two(Item, N, Item, N)
+  | propose(List<(Item, N)>)
   | confirm(u8)
   | cancel(u8)
-  | confirm_part(u8, List<(Item, Amount)>)
+  | confirm_part(u8, List<(Item, N)>)
   | confirm_share(u8, Quarters)
-  | revise(u8, List<(Item, Amount)>)
+  | revise(u8, List<(Item, N)>)
   | revise_to_share(u8, Quarters)
-  | add_key(Item, Amount, Amount, Amount)  // Its min, its count and its max.
-  | set_limits(Item, Amount, Amount)       // How far its min and its max are from the first ones.
+  | add_key(Item, N, N, N)  // Its min, its count and its max.
+  | set_limits(Item, N, N)  // Its min and its max.
 
-// Unlike a step, a call may have any Int in it.
-type Call =
-  | add_key(Item, Int, Limits)
-  | propose(List<(Item, Int)>)
-  | confirm(u8)
-  | cancel(u8)
-  | confirm_part(u8, Request)
-  | revise(u8, Request)
-  | set_limits(Item, Limits)
-
-fn Step.call(self) -> Call {
-  match self {
-    :propose(a, m) => :propose([(a, m)])
-    :propose_two(a, m, b, n) => :propose([(a, m), (b, n)])
-    :propose_many(all) => :propose(all.map(((a, m)) => (a, Int(m))))
-    :confirm(pick) => :confirm(pick)
-    :cancel(pick) => :cancel(pick)
-    :confirm_part(pick, all) => :confirm_part(pick, :listed(all.map(((a, m)) => (a, Int(m)))))
-    :confirm_share(pick, quarters) => :confirm_part(pick, :share(quarters))
-    :revise(pick, all) => :revise(pick, :listed(all.map(((a, m)) => (a, Int(m)))))
-    :revise_to_share(pick, quarters) => :revise(pick, :share(quarters))
-    :add_key(key, low, count, high) => :add_key(key, count, Limits { min: low, max: high })
-    :set_limits(key, m, n) =>
-      :set_limits(key, Limits { min: limits_of(key).min + m, max: limits_of(key).max + n })
-  }
-}
-
-fn narrow_keys(keys: [Item]) -> List<Call> {
-  keys.map(key => Call.add_key(key, first_count, limits_of(key)))
-}
-
-fn compare(first_keys: [Item], steps: [Step]) -> List<Decision<Item>> {
-  compare_calls(narrow_keys(first_keys) + steps.map(step => step.call()))
-}
-
-// Makes each call of the bag and of the model, and returns all the decisions that were made.
-fn compare_calls(calls: [Call]) -> List<Decision<Item>> {
-  var trial = Trial {}
-  calls.flat_map(call => trial.make(call))
+fn narrow_keys(keys: [Item]) -> List<Call<Int>> {
+  keys.map(key => Call<Int>.add_key(key, limits_of(key).min, first_count, limits_of(key).max))
 }
 
 // A bag and a model that are given the same calls, and have to agree after each.
 type Trial { bag: Bag<Item> = Bag.new(), model: Model = Model {} }
 
-fn Trial.make(edit self, call: Call) -> List<Decision<Item>> {
+// Makes each call of a new bag and a new model, and returns all the decisions that were made.
+fn compare(calls: [Call<Int>]) -> List<Decision<Item>> {
+  var trial = Trial {}
+  calls.flat_map(call => trial.make(call))
+}
+
+// Small numbers would seldom do as new limits, so here they say how far those are from the first.
+fn compare_small(first_keys: [Item], calls: [Call<Amount>]) {
+  var trial = Trial {}
+  for call in narrow_keys(first_keys) { _ = trial.make(call) }
+  for call in calls {
+    _ = if call is :set_limits(key, m, n) {
+      trial.make(:set_limits(key, limits_of(key).min + m, limits_of(key).max + n))
+    } else {
+      trial.make_with(call, amount => amount)
+    }
+  }
+}
+
+fn Trial.make(edit self, call: Call<Int>) -> List<Decision<Item>> { @make_with(call, n => n) }
+
+fn Trial.make_with<N: Plain>(edit self, call: Call<N>, int: fn(N) -> Int) -> List<Decision<Item>> {
   var decisions = List<Decision<Item>>()
   match call {
-    :add_key(key, count, limits) => @add_key(key, count, limits)
-    :propose(amounts) => @propose(amounts)
+    :propose_one(a, m) => @propose([(a, int(m))])
+    :propose_two(a, m, b, n) => @propose([(a, int(m)), (b, int(n))])
+    :propose(all) => @propose(as_ints(all, int))
     :confirm(pick) => decisions = @settle(pick, true)
     :cancel(pick) => decisions = @settle(pick, false)
-    :confirm_part(pick, request) => decisions = @confirm_part(pick, request)
-    :revise(pick, request) => decisions = @revise(pick, request)
-    :set_limits(key, limits) => decisions = @set_limits(key, limits)
+    :confirm_part(pick, all) => decisions = @confirm_part(pick, :listed(as_ints(all, int)))
+    :confirm_share(pick, quarters) => decisions = @confirm_part(pick, :share(quarters))
+    :revise(pick, all) => decisions = @revise(pick, :listed(as_ints(all, int)))
+    :revise_to_share(pick, quarters) => decisions = @revise(pick, :share(quarters))
+    :add_key(key, low, count, high) =>
+      @add_key(key, int(count), Limits { min: int(low), max: int(high) })
+    :set_limits(key, low, high) =>
+      decisions = @set_limits(key, Limits { min: int(low), max: int(high) })
   }
 
   @expect_same_state()
   decisions
+}
+
+fn as_ints<N: Plain>(amounts: [(Item, N)], int: fn(N) -> Int) -> List<(Item, Int)> {
+  amounts.map(((key, amount)) => (key, int(amount)))
 }
 
 fn Trial.add_key(edit self, key: Item, count: Int, limits: Limits) {
@@ -289,15 +293,6 @@ fn Trial.set_limits(edit self, key: Item, limits: Limits) -> List<Decision<Item>
   }
 
   []
-}
-
-fn Model.first_unknown(self, amounts: [(Item, Int)]) -> Int? {
-  amounts.find_where(((key, _)) => not @limits.has(key))
-}
-
-fn Model.pick(self, pick: u8) -> Proposal? {
-  live = @open + @waiting
-  if live.is_empty() { none } else { live[Int(pick) % live.size] }
 }
 
 fn Trial.propose(edit self, amounts: [(Item, Int)]) {
@@ -396,13 +391,13 @@ fn expect_admitted_and_refused(decisions: [Decision<Item>], at_least: Int) {
   expect decisions.count(decision => decision is :refused(_, _)) >= at_least
 }
 
-test "the bag agrees with the model" (steps: List<Step>) { _ = compare(Item.all, steps) }
+test "the bag agrees with the model" (calls: List<Call<Amount>>) { compare_small(Item.all, calls) }
 
 test "the bag agrees with the model when keys are added along the way" (
   first_keys: List<Item>,
-  steps: List<Step>,
+  calls: List<Call<Amount>>,
 ) {
-  _ = compare(first_keys, steps)
+  compare_small(first_keys, calls)
 }
 
 // Generated lists are often too short to build up a queue.
@@ -410,7 +405,7 @@ test "the bag agrees with the model over long runs, with many admitted and many 
   var decisions = List<Decision<Item>>()
   for seed in 0..20 {
     var rng = random.new(seed)
-    decisions.append(compare(Item.all, List.filled_by(200, _ => random_step(edit rng))))
+    decisions += compare(narrow_keys(Item.all) + List.filled_by(200, _ => narrow_call(edit rng)))
   }
 
   expect_admitted_and_refused(decisions, at_least: 100)
@@ -420,22 +415,22 @@ test "the bag agrees with the model when a key is added to a busy bag" {
   var late_refusals = 0
   for seed in 0..20 {
     var rng = random.new(seed)
-    var steps = List.filled_by(120, _ => random_step(edit rng))
-    steps.insert(20, :add_key(:bolts, -1, 0, 4))
-    steps.insert(40, :add_key(:pins, -4, -2, -1))
-    late_refusals += compare([:nuts], steps)
+    var calls = List.filled_by(120, _ => narrow_call(edit rng))
+    calls.insert(20, :add_key(:bolts, -1, 0, 4))
+    calls.insert(40, :add_key(:pins, -4, -2, -1))
+    late_refusals += compare(narrow_keys([:nuts]) + calls)
       .count(decision => decision is :refused(_, keys) and not keys.has(:nuts))
   }
 
   expect late_refusals >= 20
 }
 
-fn random_step(edit rng: random.Rng) -> Step {
+fn narrow_call(edit rng: random.Rng) -> Call<Int> {
   (a, b) = (Item.all[rng.below(3)], Item.all[rng.below(3)])
-  (m, n) = (Amount(rng.below(7) - 3), Amount(rng.below(7) - 3))
+  (m, n) = (rng.below(7) - 3, rng.below(7) - 3)
   match rng.below(8) {
-    0..=2 => :propose(a, m)
-    3..=4 => :propose_two(a, m, b, n)
+    0..=2 => :propose([(a, m)])
+    3..=4 => :propose([(a, m), (b, n)])
     5..=6 => :confirm(u8(rng.below(256)))
     else => :cancel(u8(rng.below(256)))
   }
@@ -445,33 +440,45 @@ const least = Int.min_value()
 const most = Int.max_value()
 
 // Between them, these put a limit and a count at each end of an Int.
-fn wide_keys() -> List<Call> {
+fn wide_keys() -> List<Call<Int>> {
   [
-    :add_key(:nuts, least, Limits { min: least, max: most }),
-    :add_key(:bolts, most, Limits { min: 0, max: most }),
-    :add_key(:pins, -1, Limits { min: least, max: 0 }),
+    :add_key(:nuts, least, least, most),
+    :add_key(:bolts, 0, most, most),
+    :add_key(:pins, least, -1, 0),
   ]
 }
 
 // Each open proposal may double the model's outcomes when the amounts are all different.
-type FewCalls = List<Call> where it.size <= 12
+type FewCalls = List<Call<Int>> where it.size <= 12
 
-test "the bag agrees with the model for any amounts and limits" (first: FewCalls, calls: FewCalls) {
-  _ = compare_calls(first.filter(call => call is :add_key(_, _, _)) + wide_keys() + calls)
+// The lists are short, so each input has two runs.
+test "the bag agrees with the model for any amounts and limits" (
+  first: FewCalls,
+  calls: FewCalls,
+  other_first: FewCalls,
+  other_calls: FewCalls,
+) {
+  compare_wide(first, calls)
+  compare_wide(other_first, other_calls)
+}
+
+// Any keys that the first list adds take the place of the wide ones.
+fn compare_wide(first: FewCalls, calls: FewCalls) {
+  _ = compare(first.filter(call => call is :add_key(_, _, _, _)) + wide_keys() + calls)
 }
 
 test "the bag agrees with the model when amounts at the ends of an Int wait, and are decided" {
   var decisions = List<Decision<Item>>()
   for seed in 0..40 {
     var rng = random.new(seed)
-    decisions.append(compare_calls(wide_keys() + List.filled_by(150, _ => wide_call(edit rng))))
+    decisions += compare(wide_keys() + List.filled_by(150, _ => wide_call(edit rng)))
   }
 
   expect_admitted_and_refused(decisions, at_least: 100)
 }
 
 // A key that's listed twice may have a total that no Int holds.
-fn wide_call(edit rng: random.Rng) -> Call {
+fn wide_call(edit rng: random.Rng) -> Call<Int> {
   ends = [least, least + 1, least / 2, most / 2, most - 1, most]
   match rng.below(8) {
     0..=4 =>
@@ -496,44 +503,47 @@ fn long_run(
 
 // Makes long runs of calls, with small amounts and with wide ones, and edits some proposal after
 // each call. Returns the decisions that the edits made.
-fn decisions_of_edits(edit_of: fn(Int, u8, Request) -> Call) -> List<Decision<Item>> {
+fn decisions_of_edits(is_part_on_turn: fn(Int) -> Bool) -> List<Decision<Item>> {
   var decisions = List<Decision<Item>>()
   for seed in 0..40 {
     is_wide = seed % 2 == 0
     decisions += long_run(seed, is_wide, turns: 80, (edit trial, edit rng, turn) => {
       _ = trial.make(random_call(edit rng, is_wide))
-      request: Request = match random_call(edit rng, is_wide) {
-        :propose(amounts) => :listed(amounts)
-        else => :share(Quarters(rng.below(5)))
-      }
-
-      trial.make(edit_of(turn, u8(rng.below(256)), request))
+      trial.make(random_edit(edit rng, is_wide, is_part_on_turn(turn)))
     })
   }
 
   decisions
 }
 
-fn random_call(edit rng: random.Rng, is_wide: Bool) -> Call {
-  if is_wide { wide_call(edit rng) } else { random_step(edit rng).call() }
+fn random_call(edit rng: random.Rng, is_wide: Bool) -> Call<Int> {
+  if is_wide { wide_call(edit rng) } else { narrow_call(edit rng) }
+}
+
+// Returns a part or a revision, whose amounts are either like a proposal's or a share.
+fn random_edit(edit rng: random.Rng, is_wide: Bool, is_part: Bool) -> Call<Int> {
+  if random_call(edit rng, is_wide) is :propose(amounts) {
+    pick = u8(rng.below(256))
+    return if is_part { :confirm_part(pick, amounts) } else { :revise(pick, amounts) }
+  }
+
+  (quarters, pick) = (Quarters(rng.below(5)), u8(rng.below(256)))
+  if is_part { :confirm_share(pick, quarters) } else { :revise_to_share(pick, quarters) }
 }
 
 test "the bag agrees with the model over long runs in which parts admit and refuse many" {
-  decisions = decisions_of_edits((_, pick, request) => :confirm_part(pick, request))
+  decisions = decisions_of_edits(is_part_on_turn: _ => true)
   expect_admitted_and_refused(decisions, at_least: 20)
 }
 
 test "the bag agrees with the model over long runs of revisions, with and without parts" {
   has_parts = each(false, true)
-  decisions = decisions_of_edits((turn, pick, request) => {
-    if has_parts and turn % 2 == 0 { :confirm_part(pick, request) } else { :revise(pick, request) }
-  })
-
+  decisions = decisions_of_edits(is_part_on_turn: turn => has_parts and turn % 2 == 0)
   expect_admitted_and_refused(decisions, at_least: 20)
 }
 
 // Most of these are close to the counts that the key could reach, or at the ends of an Int.
-fn random_limits(edit rng: random.Rng, bag: Bag<Item>, is_wide: Bool) -> Call {
+fn random_limits(edit rng: random.Rng, bag: Bag<Item>, is_wide: Bool) -> Call<Int> {
   key = Item.all[rng.below(3)]
   counts = bag.counts(key) else panic("the key was added")
   (min, max) = if is_wide {
@@ -545,7 +555,7 @@ fn random_limits(edit rng: random.Rng, bag: Bag<Item>, is_wide: Bool) -> Call {
     (counts.lowest + 1 - rng.below(4), counts.highest - 1 + rng.below(4))
   }
 
-  :set_limits(key, Limits { min, max })
+  :set_limits(key, min, max)
 }
 
 test "the bag agrees with the model over long runs in which new limits admit and refuse many" {
@@ -553,10 +563,10 @@ test "the bag agrees with the model over long runs in which new limits admit and
   var decisions = List<Decision<Item>>()
   for seed in 0..100 {
     decisions += long_run(seed, is_wide, turns: 60, (edit trial, edit rng, turn) => {
-      (pick, share) = (u8(rng.below(256)), Request.share(Quarters(rng.below(5))))
-      call: Call = match rng.below(8) {
-        0 => :revise(pick, share)
-        1 => :confirm_part(pick, share)
+      (pick, quarters) = (u8(rng.below(256)), Quarters(rng.below(5)))
+      call: Call<Int> = match rng.below(8) {
+        0 => :revise_to_share(pick, quarters)
+        1 => :confirm_share(pick, quarters)
         // The widest amounts seldom fit beside another, whatever the limits are.
         2..=4 if is_wide => :propose([(Item.all[rng.below(3)], [least, most][rng.below(2)] / 4)])
         else => random_call(edit rng, is_wide)
