@@ -540,8 +540,9 @@ type Update<K: Key + Copy + Owned> =
 inline fn Bag.apply(edit self, take update: Update<K>) -> List<Decision<K>> {
   proved require @can_apply(update)
 
-  // The keys are noted first, since the ledger forgets those that a proposal gives up.
-  changed: List<K> = match update {
+  // The keys are noted first, since the ledger forgets those that a proposal gives up. As a slice,
+  // a single key needs no list.
+  changed: [K] = match update {
     :settlement(id, _) => @waitlist.contested(@ledger.open[id])
     :part(_, part) => @waitlist.contested(part)
     :revision(id, changes) => @waitlist.contested(@ledger.open[id]) + @waitlist.contested(changes)
