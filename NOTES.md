@@ -30,7 +30,6 @@
     moment. So does the bag's, apart from a fixed amount for each key.
 
 ## Other rules
-- Both limits are inclusive, and either may be negative.
 - A change of limits that fails with `:not_now` isn't kept, so a key that's always busy may never
   get narrower limits. A waiting proposal never stops a change. If the new limits put it out of
   reach, it's refused, and changing them back doesn't bring it back.

@@ -8,7 +8,7 @@ project=$(mktemp -d)
 trap 'rm -rf "$project"' EXIT
 cd "$project"
 
-# Prints README.md's first, second or third block of a language.
+# Prints README.md's nth block of a language.
 block() {
   awk -v fence='```'"$1" -v wanted="$2" '
     /^```/ { is_inside = ($0 == fence && ++seen == wanted); next }
@@ -19,7 +19,9 @@ block() {
 stet new . tool empty
 stet add "$package" local/escrow
 
-for example in 1 2 3; do
+# This fails if there are no examples.
+examples=$(grep -c '^```stet$' "$package/README.md")
+for example in $(seq "$examples"); do
   block stet "$example" > src/main.stet
   stet release
   out/main > printed
