@@ -205,6 +205,7 @@ time:
 - **Joining the queue for a key that many open proposals hold,** since each answer names them all.
 - **A queue that's admitted one at a time,** since the key is safe for everyone in it until the
   first is admitted. That takes a second or two for 10,000 proposals, and 16 times that for 40,000.
+  Each key that they all share adds to it, so 10,000 on the same 20 keys take about 18 seconds.
 - **A key that keeps going in and out of doubt for a long queue,** even if the queue is held up by
   another key too. Each turn takes time for everyone in it.
 
