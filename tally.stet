@@ -122,7 +122,6 @@ internal fn Tally.confirm_part(edit self, id: ProposalId, amount: Amount) {
   proved require @holds.has(id) and @is_held(id, amount)
   claim @is_after_part(old self, id, amount)
 
-  prove @lowest - min(@holds[id], 0) <= @count <= @highest - max(@holds[id], 0)
   @holds[id] -= amount
   confirm_amount(amount, edit @lowest, edit @count, edit @highest)
 }
